@@ -1,0 +1,62 @@
+// What the plant supplies to every node: the slabs, and the limits on width changes.
+
+// A slab's position in the plant's original queue.
+pub type Slab = Size
+
+pub type Millimeters = Int where it >= 0
+
+// How much wider or narrower a slab may be than the one that's rolled just before it.
+pub data Limits { widen: Millimeters, narrow: Millimeters }
+
+pub data SlabDetails { name: Text, width: Millimeters }
+pub data Plant { slabs: List<SlabDetails>, limits: Limits }
+
+// The slab at `position` in a queue is `change` wider than the one before it, or if that's
+// negative, narrower.
+pub data Violation { position: Int, change: Int }
+
+pub fn Plant.width_violations(self, queue: [Slab]) -> List<Violation> {
+  require every slab in queue { slab < @slabs.size }
+
+  claim every at in 1..queue.size {
+    if is_too_steep(self, queue, at) {
+      any found in result { found.position == at }
+    }
+  }
+
+  claim every found in result { is_violation(self, queue, found) }
+
+  var violations = List<Violation>()
+  for position in 1..queue.size {
+    invariant every at in 1..position {
+      if is_too_steep(self, queue, at) {
+        any found in violations { found.position == at }
+      }
+    }
+
+    invariant every found in violations { is_violation(self, queue, found) }
+
+    change = @slabs[queue[position]].width - @slabs[queue[position - 1]].width
+    if change > @limits.widen or -change > @limits.narrow {
+      violations.push(Violation { position, change })
+    }
+  }
+
+  violations
+}
+
+spec fn width_at(plant: Plant, queue: [Slab], at: Int) -> Int { plant.slabs[queue[at]].width }
+
+spec fn is_too_steep(plant: Plant, queue: [Slab], at: Int) -> Bool {
+  previous = width_at(plant, queue, at - 1)
+  not (previous - plant.limits.narrow
+    <= width_at(plant, queue, at)
+    <= previous + plant.limits.widen)
+}
+
+spec fn is_violation(plant: Plant, queue: [Slab], found: Violation) -> Bool {
+  1 <= found.position < queue.size
+    and is_too_steep(plant, queue, found.position)
+    and width_at(plant, queue, found.position - 1) + found.change
+      == width_at(plant, queue, found.position)
+}
