@@ -1,35 +1,106 @@
 // Finds an order for the waiting slabs that obeys a list of rules, if there is one.
-import graph { Graph }
+//
+// Batches that share slabs form a block, which is rolled back to back. Blocks can go in any order,
+// but overlapping batches fix the order within one, apart from its direction. So the search never
+// has to go back: it orders the blocks, and then solves each one separately.
+import graph { Graph, UnionFind }
 import ./plant { Slab }
 
 // A rule names only slabs that are waiting, and none of them twice.
 pub type Rule =
-  // The first is rolled earlier than the second, though maybe not just before.
-  | before(Slab, Slab)
+  | before(Slab, Slab)  // The first is rolled earlier than the second, but maybe not just before.
+  | together(Batch)     // They're rolled back to back, in any order.
+  | next(Batch)         // They're rolled ahead of all the others, in any order.
+
+pub type Batch = List<Slab> where it.size > 0
 
 pub fn Rule.holds_in(self, order: [Slab]) -> Bool {
   match self {
     :before(first, second) => order.find(first) is some(at) and order[at + 1..].has(second)
+    :together(batch) =>
+      order.find_where(slab => batch.has(slab)) is some(at) and leads(batch, order[at..])
+    :next(batch) => leads(batch, order)
   }
+}
+
+fn leads(batch: [Slab], order: [Slab]) -> Bool {
+  batch.all(slab => order.first_items(batch.size).has(slab))
 }
 
 // Returns none only if no order obeys all the rules. `slabs` is in ascending order, and they leave
 // that order only where a rule makes them.
 pub fn arrange(slabs: [Slab], rules: [Rule]) -> List<Slab>? {
-  var pairs = List<Pair>()
+  var problem = Problem { slabs: slabs.list() }
   for rule in rules {
     match rule {
-      :before(first, second) => pairs.push(Pair { first, second })
+      :before(first, second) => problem.pairs.push(Pair { first, second })
+      :together(batch) => problem.batches.push(batch)
+      :next(batch) => {
+        // An unbroken batch is at the front once any one of its slabs precedes all the others.
+        problem.batches.push(batch)
+        for second in slabs.filter(slab => not batch.has(slab)) {
+          problem.pairs.push(Pair { first: batch[0], second })
+        }
+      }
     }
   }
 
-  blocks = pull_forward(slabs.map(slab => [slab].list()), pairs)
-  if goes_forward(blocks, pairs) { blocks.flatten() } else { none }
+  solve(problem)
+}
+
+data Problem { slabs: List<Slab>, pairs: List<Pair> = [], batches: List<Batch> = [] }
+
+fn solve(take problem: Problem) -> List<Slab>? {
+  size = problem.slabs.size
+  if size <= 1 { return problem.slabs }
+  problem.batches.retain(batch => 1 < batch.size < size)  // Any order satisfies the others.
+
+  linked = linked_blocks(problem)
+  blocks = if linked.size > 1 {
+    pull_forward(linked, problem.pairs)
+  } else {
+    orient(try line_up(problem.batches), problem.pairs)
+  }
+
+  if not goes_forward(blocks, problem.pairs) { return none }
+
+  var order = List<Slab>()
+  for inner in take divide(problem, blocks) { order.append(try solve(inner)) }
+  order
+}
+
+// Groups the slabs that batches link, directly or not. Blocks are in order of their lowest slab.
+fn linked_blocks(problem: Problem) -> List<Block> {
+  positions = Map.of_pairs(List.filled_by(problem.slabs.size, at => (problem.slabs[at], Size(at))))
+  var links = UnionFind.new()
+  for batch in problem.batches {
+    for slab in batch { _ = links.union(positions[batch[0]], positions[slab]) }
+  }
+
+  problem.slabs.group_by(slab => links.find(positions[slab])).values()
+}
+
+// Gives each block the pairs and batches that lie inside it. The order of the blocks has already
+// taken care of the rest.
+fn divide(problem: Problem, blocks: [Block]) -> List<Problem> {
+  numbers = block_numbers(blocks)
+  var inner = blocks.map(block => Problem { slabs: block.sorted() })
+  for pair in problem.pairs {
+    number = numbers[pair.first]
+    if numbers[pair.second] == number { inner[number].pairs.push(pair) }
+  }
+
+  for batch in problem.batches {
+    number = numbers[batch[0]]
+    if batch.all(slab => numbers[slab] == number) { inner[number].batches.push(batch) }
+  }
+
+  inner
 }
 
 data Pair { first: Slab, second: Slab }
 
-// Slabs that are rolled back to back, in ascending order until their own order is worked out.
+// Slabs that are rolled back to back, in an order that's still to be worked out.
 type Block = List<Slab>
 
 fn block_numbers(blocks: [Block]) -> Map<Slab, Int> {
@@ -55,4 +126,57 @@ fn pull_forward(blocks: [Block], pairs: [Pair]) -> List<Block> {
   for edit list in earlier { list.sort() }
   all = List.filled_by(blocks.size, number => number)
   Graph.of_lists(earlier).postorder(all).map(number => blocks[number])
+}
+
+// Chooses a direction for a line of blocks: the nearer to the original order, if the pairs allow.
+fn orient(take line: List<Block>, pairs: [Pair]) -> List<Block> {
+  if line[0].sorted() > line[line.size - 1].sorted() { line.reverse() }
+  if not goes_forward(line, pairs) { line.reverse() }
+  line
+}
+
+// Cuts linked batches into a line of blocks, so that each batch is either a run of whole blocks or
+// inside one. Only this line and its reverse can work. Returns none if there's no such line.
+fn line_up(batches: [Batch]) -> List<Block>? {
+  // Starting with the largest means that no later batch can surround the whole line.
+  var line: List<Block> = [batches.max_by(batch => batch.size) else panic("there are no batches")]
+  var unplaced = batches.list()
+  loop {
+    // A batch that's inside one block, or off the line, may be reached once others are placed.
+    var deferred = List<Batch>()
+    for batch in unplaced {
+      numbers = block_numbers(line)
+      if batch.all(slab => numbers.get(slab) == numbers.get(batch[0])) {
+        deferred.push(batch)
+      } else {
+        outside = batch.filter(slab => not numbers.has(slab))
+        line = try (place(line, batch, outside) else place(line.reversed(), batch, outside))
+      }
+    }
+
+    if deferred.size == unplaced.size { return line }
+    unplaced = deferred
+  }
+}
+
+// Makes the batch a run of whole blocks, by splitting the blocks at its ends. Its slabs that are
+// `outside` the line go at the line's end. Returns none if something else is in the batch's way.
+fn place(line: [Block], batch: [Slab], outside: Block) -> List<Block>? {
+  members = Set.of(batch)
+  var blocks = line.list()
+  if not outside.is_empty() { blocks.push(outside) }
+  first = try blocks.find_where(block => block.any(slab => members.has(slab)))
+  last = try blocks.find_last_where(block => block.any(slab => members.has(slab)))
+  if not blocks[first + 1..last].all(block => block.all(slab => members.has(slab))) { return none }
+
+  blocks.replace_range(last, last + 1, split(blocks[last], members))
+  blocks.replace_range(first, first + 1, split(blocks[first], members).reversed())
+  blocks
+}
+
+// The block's members and then its other slabs, leaving out either if it's empty.
+fn split(block: Block, members: Set<Slab>) -> List<Block> {
+  [block.filter(slab => members.has(slab)), block.filter(slab => not members.has(slab))].filter(
+    part => not part.is_empty()
+  )
 }

@@ -1,3 +1,6 @@
+import random
+import ./models { every_order, first_slabs, obeys, random_rule }
+
 const five: List<Slab> = [0, 1, 2, 3, 4]
 
 test "with no rules, the order is the original one" {
@@ -12,4 +15,64 @@ test "a slab is brought forward to just before the one that it has to precede" {
 
 test "a cycle has no order" {
   expect arrange(five, [:before(0, 1), :before(1, 2), :before(2, 0)]) is none
+}
+
+test "a batch gathers where its earliest slab was" {
+  expect arrange(five, [:together([4, 1])]) == [0, 1, 4, 2, 3]
+}
+
+test "a batch moves as one, and can be ordered inside" {
+  expect arrange(five, [:together([2, 4]), :before(4, 0)]) == [2, 4, 0, 1, 3]
+  expect arrange(five, [:together([2, 4]), :before(4, 2)]) == [0, 1, 4, 2, 3]
+}
+
+test "nothing can be put inside a batch" {
+  expect arrange(five, [:together([0, 2]), :before(0, 1), :before(1, 2)]) is none
+}
+
+test "batches may overlap, as far as a line allows" {
+  expect arrange(five, [:together([0, 4]), :together([0, 2])]) == [2, 0, 4, 1, 3]
+  expect arrange(five, [:together([0, 4]), :together([0, 2]), :together([0, 1])]) is none
+}
+
+test "the rest of a batch that's being rolled goes first" {
+  expect arrange(five, [:next([4, 2])]) == [2, 4, 0, 1, 3]
+  expect arrange(five, [:next([4, 2]), :before(0, 4)]) is none
+}
+
+test "an order is found whenever trying them all finds one" (seed: u64) {
+  var rng = random.new(seed), rules = List<Rule>()
+  slabs = first_slabs(6)
+  var valid = every_order(slabs)
+  for _ in 0..12 {
+    rule = random_rule(edit rng, slabs)
+    found = arrange(slabs, rules + [rule])
+    remaining = valid.filter(order => obeys(order, rule))
+    expect valid.filter(order => rule.holds_in(order)) == remaining
+    expect (found is none) == remaining.is_empty()
+    if found is some(order) {
+      expect remaining.has(order)
+      rules.push(rule)
+      valid = remaining
+    }
+  }
+}
+
+test "rules that are read off a long order can always be arranged" (seed: u64) {
+  var rng = random.new(seed), hidden = first_slabs(30), rules = List<Rule>()
+  rng.shuffle(edit hidden)
+  for _ in 0..rng.below(40) {
+    from = rng.below(29)
+    to = rng.between(from + 1, min(from + 8, 29))
+    rules.push(
+      if rng.chance(0.3) {
+        :before(hidden[from], hidden[to])
+      } else {
+        :together(hidden[from..to + 1].sorted())
+      }
+    )
+  }
+
+  order = arrange(first_slabs(30), rules) else panic("no order was found")
+  expect order.sorted() == first_slabs(30) and rules.all(rule => obeys(order, rule))
 }

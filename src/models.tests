@@ -1,0 +1,42 @@
+// Slow, plain versions of the rules, which share no code with the program.
+import random { Rng }
+import ./order { Rule }
+import ./plant { Slab }
+
+pub fn first_slabs(count: Size) -> List<Slab> { List.filled_by(count, slab => Size(slab)) }
+
+pub fn every_order(slabs: [Slab]) -> List<List<Slab>> {
+  if slabs.is_empty() { return [[]] }
+  var orders = List<List<Slab>>()
+  for first in slabs {
+    for rest in every_order(slabs.filter(slab => slab != first)) {
+      orders.push([first].list() + rest)
+    }
+  }
+
+  orders
+}
+
+pub fn position(order: [Slab], slab: Slab) -> Int { order.find(slab) else panic("a slab is lost") }
+
+pub fn is_unbroken(order: [Slab], batch: [Slab]) -> Bool {
+  positions = batch.map(slab => position(order, slab)).sorted()
+  every i in 1..positions.size { positions[i] == positions[i - 1] + 1 }
+}
+
+pub fn obeys(order: [Slab], rule: Rule) -> Bool {
+  match rule {
+    :before(first, second) => position(order, first) < position(order, second)
+    :together(batch) => is_unbroken(order, batch)
+    :next(batch) => batch.all(slab => position(order, slab) < batch.size)
+  }
+}
+
+pub fn random_rule(edit rng: Rng, slabs: [Slab]) -> Rule {
+  chosen = rng.sample(slabs, Size(rng.between(2, 4)))
+  match rng.below(10) {
+    0..=3 => :before(chosen[0], chosen[1])
+    4..=8 => :together(chosen)
+    else => :next(chosen[1..].list())
+  }
+}
