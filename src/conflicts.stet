@@ -30,7 +30,9 @@ pub fn rivals(loser: Rule, kept: [Rule]) -> List<Int> {
   var found: List<Rule> = [loser], positions = List<Int>(), end = kept.size
   while is_possible(found) {
     // The shortest start of `kept` that completes the contradiction ends with a rule that it needs.
-    end = List.filled_by(end, at => at).partition_point(at => is_possible(found + kept[..at + 1]))
+    end = List
+      .filled_by(end, at => at)
+      .partition_point(at => is_possible(copy found + kept[..at + 1]))
     found.push(kept[end])
     positions.push(end)
   }

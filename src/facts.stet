@@ -1,0 +1,33 @@
+// What nodes tell each other and save. A fact never changes once it's made.
+import ./plant { Slab }
+
+pub type NodeId = Size
+
+pub const mill: NodeId = 0  // The other nodes are planners.
+
+// A request names no slab twice.
+pub type Request =
+  | before(Slab, Slab)    // Roll the first at some time before the second.
+  | together(List<Slab>)  // Roll these back to back, in any order.
+  | cancel(Slab)
+
+// Each node numbers its own edits, from 1.
+pub data EditId { author: NodeId, number: Int }
+
+// `clock` is a Lamport clock: it's higher than that of every edit that the author had heard of.
+pub data Edit { id: EditId, clock: Int, request: Request }
+
+// Newer edits have higher ranks, and no two edits have the same one.
+pub fn Edit.rank(self) -> (Int, Int) { (@clock, -@id.author) }
+
+// Why a request isn't carried out in full.
+pub type Reason =
+  | too_late(Slab)  // The mill started this slab before it heard of the request.
+  | canceled(Slab)
+  | overruled(List<EditId>)  // It contradicts these newer edits, taken together.
+
+// The mill started `slab` at `position` in the queue. `closed` has the requests that it had already
+// dropped and has now rolled past, so that nobody takes them for ones that came too late.
+pub data Start { position: Size, slab: Slab, closed: List<(EditId, Reason)> = [] }
+
+pub type Fact = edited(Edit) | started(Start)
