@@ -35,7 +35,18 @@ pub fn History.version(self) -> Version {
   Version { starts: @starts.size, edits: @edits.map(made => Size(made.size)) }
 }
 
-pub fn History.started(self) -> List<Slab> { @starts.map(start => start.slab) }
+pub spec fn History.has_started(self, slab: Slab) -> Bool {
+  any start in @starts { start.slab == slab }
+}
+
+pub fn History.started(self) -> List<Slab> {
+  claim result.size == @starts.size and every at, start in @starts { result[at] == start.slab }
+  claim every slab: Slab {
+    result.count_of(slab) == if @has_started(slab) { 1 } else { 0 }
+  }
+
+  @starts.map(start => start.slab)
+}
 
 // Adds a fact if it's the next one from its source, and returns whether it was.
 pub fn History.learn(edit self, fact: Fact) -> Bool {

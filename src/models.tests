@@ -1,5 +1,6 @@
 // Slow, plain versions of the rules, which share no code with the program.
 import random { Rng }
+import ./facts { Request }
 import ./order { Rule }
 import ./plant { Slab }
 
@@ -38,5 +39,24 @@ pub fn random_rule(edit rng: Rng, slabs: [Slab]) -> Rule {
     0..=3 => :before(chosen[0], chosen[1])
     4..=8 => :together(chosen)
     else => :next(chosen[1..].list())
+  }
+}
+
+pub fn random_request(edit rng: Rng, slabs: [Slab]) -> Request {
+  chosen = rng.sample(slabs, Size(rng.between(2, 4)))
+  match rng.below(10) {
+    0..=4 => :before(chosen[0], chosen[1])
+    5..=8 => :together(chosen)
+    else => :cancel(chosen[0])
+  }
+}
+
+// Whether a queue does what a request asks of the slabs that are in it.
+pub fn grants(queue: [Slab], request: Request) -> Bool {
+  match request {
+    :before(first, second) =>
+      queue.has(first) and queue.has(second) and position(queue, first) < position(queue, second)
+    :together(batch) => is_unbroken(queue, batch.filter(slab => queue.has(slab)))
+    :cancel(slab) => not queue.has(slab)
   }
 }

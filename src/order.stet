@@ -23,6 +23,15 @@ pub fn Rule.holds_in(self, order: [Slab]) -> Bool {
   }
 }
 
+// Whether the rule can no longer be obeyed once `slab` is the next to start.
+pub fn Rule.is_broken_by_starting(self, slab: Slab) -> Bool {
+  match self {
+    :before(_, second) => slab == second
+    :together(_) => false
+    :next(batch) => not batch.has(slab)
+  }
+}
+
 fn leads(batch: [Slab], order: [Slab]) -> Bool {
   batch.all(slab => order.first_items(batch.size).has(slab))
 }

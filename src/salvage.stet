@@ -15,6 +15,10 @@ pub data Remainder { outcome: Outcome, rule: Rule? = none }
 // `started` has each started slab's position in the queue. None of those is in `canceled`.
 pub data Progress { started: Map<Slab, Int>, canceled: Set<Slab> }
 
+pub fn Progress.is_waiting(self, slab: Slab) -> Bool {
+  not @started.has(slab) and not @canceled.has(slab)
+}
+
 pub fn Progress.remainder(self, request: Request) -> Remainder {
   match request {
     :before(first, second) => @remainder_of_before(first, second)
@@ -42,7 +46,7 @@ fn Progress.remainder_of_before(self, first: Slab, second: Slab) -> Remainder {
 // split is still worth keeping together.
 fn Progress.remainder_of_batch(self, batch: [Slab]) -> Remainder {
   rolled = batch.filter(slab => @started.has(slab)).sorted_by(slab => @started[slab])
-  waiting = batch.filter(slab => not @started.has(slab) and not @canceled.has(slab))
+  waiting = batch.filter(slab => @is_waiting(slab))
 
   // Where its slabs would be if the waiting ones went next.
   positions =

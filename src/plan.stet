@@ -1,0 +1,176 @@
+// Merges a history into a queue. A plan depends on the history alone, which is why nodes agree.
+import ./conflicts
+import ./facts { Edit, Reason, Start }
+import ./history { History }
+import ./order { Rule }
+import ./plant { Slab }
+import ./salvage { Outcome, Progress, Remainder }
+
+pub type Plan {
+  pub readonly queue: List<Slab>,  // The started slabs, and then the waiting ones.
+  pub readonly started_count: Size,
+  entries: List<Entry>,  // One for each edit, newest first.
+}
+
+data Entry { change: Edit, remainder: Remainder, has_lost: Bool = false }
+
+pub data Verdict { change: Edit, outcome: Outcome }
+
+pub fn merge(known: History) -> Plan {
+  // Started work stays where the mill put it.
+  claim result.started_count == known.starts.size <= result.queue.size
+  claim every at, start in known.starts { result.queue[at] == start.slab }
+
+  // Every uncanceled slab appears exactly once, and nothing else appears.
+  claim every slab: Slab {
+    result.queue.count_of(slab) == if belongs_in_queue(known, slab) { 1 } else { 0 }
+  }
+
+  progress = progress_of(known)
+  entries = judge(known, progress)
+  waiting = waiting_slabs(known.slab_count, progress)
+  started = known.started()
+  ordered = in_order(waiting, entries.filter_map(entry => entry.kept_rule()))
+  prove every slab: Slab { ordered.count_of(slab) == waiting.count_of(slab) } by {
+    permutation_count_of(ordered, waiting, slab)
+  }
+
+  Plan { queue: started + ordered, started_count: known.starts.size, entries }
+}
+
+spec fn cancels(edits: [Edit], slab: Slab) -> Bool {
+  any change in edits { change.request == :cancel(slab) }
+}
+
+spec fn has_cancel_request(known: History, slab: Slab) -> Bool {
+  any made in known.edits { cancels(made, slab) }
+}
+
+spec fn belongs_in_queue(known: History, slab: Slab) -> Bool {
+  slab < known.slab_count and (known.has_started(slab) or not has_cancel_request(known, slab))
+}
+
+fn waiting_slabs(slab_count: Size, progress: Progress) -> List<Slab> {
+  claim every slab: Slab {
+    result.count_of(slab) == if slab < slab_count and progress.is_waiting(slab) { 1 } else { 0 }
+  }
+
+  var waiting = List<Slab>()
+  for next in 0..slab_count {
+    invariant every slab: Slab {
+      waiting.count_of(slab) == if slab < next and progress.is_waiting(slab) { 1 } else { 0 }
+    }
+
+    if progress.is_waiting(next) { waiting.push(next) }
+  }
+
+  waiting
+}
+
+fn progress_of(known: History) -> Progress {
+  claim every slab: Slab { result.started.has(slab) == known.has_started(slab) }
+  claim every slab: Slab {
+    result.canceled.has(slab) == (has_cancel_request(known, slab) and not known.has_started(slab))
+  }
+
+  var started = Map<Slab, Int>()
+  for at, start in known.starts { started[start.slab] = at }
+
+  var canceled = Set<Slab>()
+  for author, made in known.edits {
+    invariant every slab: Slab {
+      canceled.has(slab)
+        == (not started.has(slab)
+          and any earlier in known.edits[..author] { cancels(earlier, slab) })
+    }
+
+    for at, change in made {
+      invariant every slab: Slab {
+        canceled.has(slab)
+          == (not started.has(slab)
+            and (cancels(made[..at], slab)
+              or any earlier in known.edits[..author] { cancels(earlier, slab) }))
+      }
+
+      if change.request is :cancel(slab) and not started.has(slab) { canceled.add(slab) }
+    }
+  }
+
+  Progress { started, canceled }
+}
+
+fn judge(known: History, progress: Progress) -> List<Entry> {
+  closed = Map.of_pairs(known.starts.flat_map(start => start.closed))
+  var entries = known.newest_first().map(change => Entry {
+    change,
+    remainder: match closed.get(change.id) {
+      some(reason) => Remainder { outcome: :dropped(reason) }
+      none => progress.remainder(change.request)
+    },
+  })
+
+  is_kept = conflicts.settle(entries.filter_map(entry => entry.remainder.rule))
+  var next = 0
+  for edit entry in entries {
+    if entry.remainder.rule is none { continue }
+    entry.has_lost = not is_kept[next]
+    next += 1
+  }
+
+  entries
+}
+
+fn Entry.kept_rule(self) -> Rule? {
+  if @has_lost { none } else { @remainder.rule }
+}
+
+// The search only proposes positions, so no mistake in it can lose or repeat a slab.
+fn in_order(waiting: [Slab], rules: [Rule]) -> List<Slab> {
+  claim is_permutation(result, waiting)
+
+  proposal = order.arrange(waiting, rules) else panic("the kept rules contradict each other")
+  positions = Map.of_pairs(List.filled_by(proposal.size, at => (proposal[at], at)))
+  ordered = waiting.sorted_by(slab => positions[slab])
+  if not rules.all(rule => rule.holds_in(ordered)) { panic("the queue breaks a kept rule") }
+  ordered
+}
+
+// What became of each edit, oldest first.
+pub fn Plan.verdicts(self) -> List<Verdict> {
+  var verdicts = List<Verdict>()
+  for at, entry in reverse @entries {
+    outcome: Outcome = if entry.has_lost {
+      :dropped(@why_lost(at))
+    } else {
+      entry.remainder.outcome
+    }
+
+    verdicts.push(Verdict { change: entry.change, outcome })
+  }
+
+  verdicts
+}
+
+// Finding the rivals is slow, so it's left until someone asks.
+fn Plan.why_lost(self, at: Int) -> Reason {
+  loser = @entries[at].remainder
+  if loser.outcome is :salvaged(:too_late(slab)) { return :too_late(slab) }
+
+  rule = loser.rule else panic("only a rule can lose")
+  winners = @entries[..at].filter(entry => entry.kept_rule() is not none)
+  rivals = conflicts.rivals(rule, winners.filter_map(entry => entry.kept_rule()))
+  :overruled(rivals.map(position => winners[position].change.id))
+}
+
+// The fact that the mill records when it starts the first waiting slab, if there is one.
+pub fn Plan.next_start(self) -> Start? {
+  slab = try @queue.get(@started_count)
+  var start = Start { position: @started_count, slab }
+  for at, entry in @entries {
+    if entry.has_lost and entry.remainder.rule is some(rule) and rule.is_broken_by_starting(slab) {
+      start.closed.push((entry.change.id, @why_lost(at)))
+    }
+  }
+
+  start
+}

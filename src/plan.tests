@@ -1,0 +1,125 @@
+import random { Rng }
+import ./facts { EditId, Request }
+import ./models { every_order, first_slabs, grants, random_request }
+
+fn ask(edit known: History, request: Request) -> EditId {
+  change = known.next_edit(1, request)
+  expect known.learn(:edited(change))
+  change.id
+}
+
+fn start_next(edit known: History) {
+  if merge(known).next_start() is some(start) { expect known.learn(:started(start)) }
+}
+
+fn outcomes(known: History) -> List<Outcome> {
+  merge(known).verdicts().map(verdict => verdict.outcome)
+}
+
+test "edits are merged behind the started work" {
+  var known = History(5, 2)
+  start_next(edit known)
+  _ = ask(edit known, :before(4, 0))
+  _ = ask(edit known, :cancel(0))
+  _ = ask(edit known, :before(4, 1))
+  _ = ask(edit known, :cancel(2))
+  expect merge(known).queue == [0, 4, 1, 3]
+  expect outcomes(known) == [:dropped(:too_late(0)), :dropped(:too_late(0)), :kept, :kept]
+}
+
+test "an overruled request isn't called late once the mill rolls past it" {
+  var known = History(3, 2)
+  _ = ask(edit known, :before(0, 1))
+  newer = ask(edit known, :before(1, 0))
+  for _ in 0..4 {
+    expect merge(known).queue == [1, 0, 2]
+    expect outcomes(known) == [:dropped(:overruled([newer])), :kept]
+    start_next(edit known)
+  }
+}
+
+test "an overruled request comes back if its rival is dropped in time" {
+  var known = History(3, 2)
+  _ = ask(edit known, :together([0, 2]))
+  _ = ask(edit known, :before(0, 1))
+  _ = ask(edit known, :before(1, 2))
+  expect outcomes(known)[0] is :dropped(:overruled(_))
+  _ = ask(edit known, :cancel(1))
+  expect outcomes(known)[0] == :kept
+}
+
+test "an empty queue has nothing to start" { expect merge(History(0, 1)).next_start() is none }
+
+fn random_history(edit rng: Rng, slab_count: Size) -> History {
+  var known = History(slab_count, 2)
+  for _ in 0..rng.below(2 * slab_count) {
+    if rng.chance(0.25) {
+      start_next(edit known)
+    } else {
+      _ = ask(edit known, random_request(edit rng, first_slabs(slab_count)))
+    }
+  }
+
+  known
+}
+
+test "each verdict is true of the queue, as trying every order shows" (seed: u64) {
+  var rng = random.new(seed)
+  known = random_history(edit rng, 6)
+  merged = merge(known)
+  started = known.started()
+  verdicts = merged.verdicts()
+  expect verdicts.map(verdict => verdict.change) == known.edits[1]
+
+  closed = known.starts.flat_map(start => start.closed.map(((id, _)) => id))
+  var possible = every_order(merged.queue[started.size..]).map(rest => started + rest)
+  for verdict in reverse verdicts {
+    request = verdict.change.request
+    granting = possible.filter(queue => grants(queue, request))
+    match verdict.outcome {
+      :kept | :salvaged(:canceled(_)) => possible = granting
+      :salvaged(_) => {
+        expect granting.is_empty()
+        :together(batch) = request else panic("only a batch can be salvaged")
+        rest = after_last_split(batch, started, merged.queue)
+        possible = possible.filter(queue => grants(queue, :together(rest)))
+      }
+      :dropped(:canceled(slab)) => expect not merged.queue.has(slab)
+      :dropped(:too_late(slab)) => expect started.has(slab) and granting.is_empty()
+      :dropped(:overruled(rivals)) => {
+        expect not rivals.is_empty() and rivals.all(id => id.number > verdict.change.id.number)
+        if not closed.has(verdict.change.id) { expect granting.is_empty() }
+      }
+    }
+
+    expect possible.has(merged.queue)
+  }
+}
+
+fn after_last_split(batch: [Slab], started: [Slab], queue: [Slab]) -> List<Slab> {
+  var rest = queue[started.size..].filter(slab => batch.has(slab))
+  for slab in reverse started {
+    if batch.has(slab) { rest.push(slab) } else if not rest.is_empty() { break }
+  }
+
+  rest
+}
+
+test "rolling never reshuffles the queue, or makes a known request late" (seed: u64) {
+  var rng = random.new(seed)
+  var known = random_history(edit rng, 10)
+  queue = merge(known).queue
+  was = outcomes(known)
+  for _ in queue {
+    start_next(edit known)
+    expect merge(known).queue == queue
+    for at, outcome in outcomes(known) {
+      // Fewer rivals may be needed to explain a loss, once some slabs have started.
+      if was[at] is :dropped(:overruled(_)) {
+        expect outcome is :dropped(:overruled(_))
+      } else {
+        expect outcome == was[at]
+      }
+    }
+  }
+}
