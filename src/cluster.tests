@@ -1,0 +1,130 @@
+import ./history { History }
+import ./models { first_slabs, grants, random_request }
+import ./plan
+
+fn Cluster.known(self, id: NodeId) -> History {
+  (@running(id) else panic("the node is down")).known
+}
+
+fn Cluster.queue(self, id: NodeId) -> List<Slab> { plan.merge(@known(id)).queue }
+
+test "one tick spreads an edit to every node that's online" {
+  var cluster = Cluster(3, 3, Faults {}, 1)
+  cluster.set_online(2, false)
+  cluster.submit(1, :cancel(0))
+  cluster.submit(2, :cancel(1))
+  cluster.tick()
+  expect cluster.queue(0) == [1, 2] and cluster.queue(2) == [0, 2]
+  cluster.set_online(2, true)
+  cluster.tick()
+  expect cluster.queue(0) == [2] and cluster.queue(2) == [2]
+}
+
+test "nothing spreads while every message is lost" {
+  var cluster = Cluster(2, 2, Faults { loss: 100 }, 1)
+  cluster.submit(1, :cancel(0))
+  for _ in 0..5 { cluster.tick() }
+  expect cluster.queue(0) == [0, 1] and cluster.counts == Counts { sent: 10, lost: 10 }
+  cluster.heal()
+  expect cluster.queue(0) == [1]
+}
+
+test "a crashed node does nothing until it restarts, and then carries on" {
+  var cluster = Cluster(3, 2, Faults {}, 1)
+  expect cluster.start_next()
+  cluster.crash(0)
+  cluster.tick()
+  expect cluster.start_next() fails NodeIsDown {}
+  expect cluster.submit(0, :cancel(2)) fails NodeIsDown {}
+  expect cluster.known(1).started() == []
+  cluster.restart(0)
+  expect cluster.start_next() and cluster.known(0).started() == [0, 1]
+}
+
+const stormy = Faults { loss: 40, duplicates: 30, max_delay: 3, crashes: 15 }
+
+test "the rules hold on every node at every step, whatever fails" (seed: u64) {
+  slabs = first_slabs(8)
+  var rng = random.stream(seed, 1), cluster = Cluster(slabs.size, 4, stormy, seed)
+  var accepted = List.filled(4, List<Request>()), rolled = List<Slab>()
+  var fixed = List.filled(4, List<Slab>())  // What each node has shown as started.
+  for _ in 0..60 {
+    id = Size(rng.below(4))
+    is_up = cluster.running(id) is not none
+    match rng.below(12) {
+      0..=2 => if is_up {
+        request = random_request(edit rng, slabs)
+        cluster.submit(id, request)
+        accepted[id].push(request)
+      }
+      3 => if cluster.running(facts.mill) is not none {
+        next = cluster.queue(facts.mill).get(rolled.size).map(slab => slab)
+        expect cluster.start_next() == (next is not none)
+        if next is some(slab) { rolled.push(slab) }
+      }
+      4 => cluster.set_online(id, rng.chance(0.6))
+      5 => if rng.chance(0.3) { cluster.crash(id) } else { cluster.restart(id) }
+      else => cluster.tick()
+    }
+
+    for each_id in 0..4 {
+      running = cluster.running(each_id) else continue
+      shown = running.current_plan()
+      started = shown.queue[..shown.started_count]
+      expect started.starts_with(fixed[each_id]) and rolled.starts_with(started)
+      fixed[each_id] = started.list()
+      expect running.known.edits[each_id].map(made => made.request) == accepted[each_id]
+      expect_sound(running.known, slabs)
+    }
+  }
+
+  cluster.heal()
+  for id in 0..4 {
+    expect cluster.known(id) == cluster.known(facts.mill)
+    expect cluster.known(id).started() == rolled
+    expect cluster.known(id).edits.map(made => made.map(change => change.request)) == accepted
+    expect_sound(cluster.known(id), slabs)
+  }
+}
+
+fn expect_sound(known: History, slabs: [Slab]) {
+  shown = plan.merge(known)
+  requests = known.edits.flatten().map(made => made.request)
+  expect shown.queue.sorted()
+    == slabs.filter(slab => known.started().has(slab) or not requests.has(:cancel(slab)))
+
+  verdicts = shown.verdicts()
+  expect verdicts.size == requests.size
+  for verdict in verdicts {
+    if verdict.outcome is :kept { expect grants(shown.queue, verdict.change.request) }
+    if verdict.outcome is :dropped(:overruled(rivals)) {
+      // Even after a torn save, a node knows the edits that it blames.
+      expect rivals.all(rival => verdicts.any(other => other.change.id == rival))
+    }
+  }
+}
+
+test "nodes come to agree even if the faults never stop" (seed: u64) {
+  var rng = random.stream(seed, 1), cluster = Cluster(8, 4, stormy, seed)
+  for id in 0..4 { cluster.submit(id, random_request(edit rng, first_slabs(8))) }
+  expect cluster.start_next()
+  for _ in 0..100 { cluster.tick() }
+  for id in 0..4 {
+    cluster.restart(id)
+    expect cluster.known(id) == cluster.known(facts.mill)
+  }
+}
+
+test "a crash can tear a save, and the rest is fetched again" {
+  var saved = Set<Int>()
+  for seed in 0..50 {
+    var cluster = Cluster(3, 2, Faults { crashes: 100 }, u64(seed))
+    for slab in 0..3 { cluster.submit(1, :cancel(slab)) }
+    cluster.tick()
+    saved.add(cluster.machines[0].journal.size)
+    cluster.heal()
+    expect cluster.queue(0) == []
+  }
+
+  expect saved == Set.of([0, 1, 2, 3])
+}
