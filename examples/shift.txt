@@ -16,7 +16,7 @@ planner bob
 offline ann
 offline bob
 ann: put S3 before S2   # The mill is about to start S2.
-ann: batch S4 S6
+ann: batch S4 S5 S6
 ann: put S8 before S7
 bob: cancel S1          # And S1.
 bob: cancel S5
