@@ -18,3 +18,17 @@
    carried out along with the newer ones that were kept.
 5. An edit that a node has accepted is never lost.
 6. Every width change beyond the plant's limits is reported, and no other is.
+
+## Other rules
+- "Put A before B" brings A forward, with whatever has to go with it, and doesn't send B back. A
+  batch gathers where its earliest slab was.
+- A request that the mill happened to satisfy counts as kept, even if the mill hadn't heard of it.
+- A cancellation beats any ordering request, however new. A batch goes on without its canceled
+  slabs, and is dropped if fewer than two are left.
+- Once a slab of a kept batch starts, the rest go next. If the mill split the batch before hearing
+  of it, it's reported as late, and the part after the last split stays together if it can.
+- An overruled request comes back if its rivals are dropped in time. Once the mill has rolled past
+  it, it stays overruled, for the reason that the mill had then, and isn't called late.
+- A node that's down refuses edits and starts. The run says so and goes on, and doesn't retry them.
+- A random crash lasts one to three ticks, and a scripted one lasts until `restart`.
+- Width changes between slabs that have both started are reported too, and marked as such.
