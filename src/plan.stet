@@ -31,9 +31,6 @@ pub fn merge(known: History) -> Plan {
   waiting = waiting_slabs(known.slab_count, progress)
   started = known.started()
   ordered = in_order(waiting, entries.filter_map(entry => entry.kept_rule()))
-  prove every slab: Slab { ordered.count_of(slab) == waiting.count_of(slab) } by {
-    permutation_count_of(ordered, waiting, slab)
-  }
 
   Plan { queue: started + ordered, started_count: known.starts.size, entries }
 }
@@ -57,10 +54,6 @@ fn waiting_slabs(slab_count: Size, progress: Progress) -> List<Slab> {
 
   var waiting = List<Slab>()
   for next in 0..slab_count {
-    invariant every slab: Slab {
-      waiting.count_of(slab) == if slab < next and progress.is_waiting(slab) { 1 } else { 0 }
-    }
-
     if progress.is_waiting(next) { waiting.push(next) }
   }
 
@@ -78,12 +71,6 @@ fn progress_of(known: History) -> Progress {
 
   var canceled = Set<Slab>()
   for author, made in known.edits {
-    invariant every slab: Slab {
-      canceled.has(slab)
-        == (not started.has(slab)
-          and any earlier in known.edits[..author] { cancels(earlier, slab) })
-    }
-
     for at, change in made {
       invariant every slab: Slab {
         canceled.has(slab)

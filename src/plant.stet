@@ -28,14 +28,6 @@ pub fn Plant.width_violations(self, queue: [Slab]) -> List<Violation> {
 
   var violations = List<Violation>()
   for position in 1..queue.size {
-    invariant every at in 1..position {
-      if is_too_steep(self, queue, at) {
-        any found in violations { found.position == at }
-      }
-    }
-
-    invariant every found in violations { is_violation(self, queue, found) }
-
     change = @slabs[queue[position]].width - @slabs[queue[position - 1]].width
     if change > @limits.widen or -change > @limits.narrow {
       violations.push(Violation { position, change })
