@@ -28,7 +28,8 @@
 - Once a slab of a kept batch starts, the rest go next. If the mill split the batch before hearing
   of it, it's reported as late, and the part after the last split stays together if it can.
 - An overruled request comes back if its rivals are dropped in time. Once the mill has rolled past
-  it, it stays overruled, for the reason that the mill had then, and isn't called late.
+  it, it stays overruled, for the reason that the mill had then, and isn't called late. But a batch
+  is kept after all if the slabs that the mill left behind are canceled, and the rest were together.
 - A node that's down refuses edits and starts. The run says so and goes on, and doesn't retry them.
 - A random crash lasts one to three ticks, and a scripted one lasts until `restart`.
 - Width changes between slabs that have both started are reported too, and marked as such.

@@ -60,3 +60,12 @@ pub fn grants(queue: [Slab], request: Request) -> Bool {
     :cancel(slab) => not queue.has(slab)
   }
 }
+
+pub fn after_last_split(batch: [Slab], started: [Slab], queue: [Slab]) -> List<Slab> {
+  var rest = queue[started.size..].filter(slab => batch.has(slab))
+  for slab in reverse started {
+    if batch.has(slab) { rest.push(slab) } else if not rest.is_empty() { break }
+  }
+
+  rest
+}

@@ -1,6 +1,6 @@
 // Merges a history into a queue. A plan depends on the history alone, which is why nodes agree.
 import ./conflicts
-import ./facts { Edit, Reason, Start }
+import ./facts { Edit, EditId, Reason, Start }
 import ./history { History }
 import ./order { Rule }
 import ./plant { Slab }
@@ -88,13 +88,8 @@ fn progress_of(known: History) -> Progress {
 
 fn judge(known: History, progress: Progress) -> List<Entry> {
   closed = Map.of_pairs(known.starts.flat_map(start => start.closed))
-  var entries = known.newest_first().map(change => Entry {
-    change,
-    remainder: match closed.get(change.id) {
-      some(reason) => Remainder { outcome: :dropped(reason) }
-      none => progress.remainder(change.request)
-    },
-  })
+  var entries = known.newest_first()
+    .map(change => Entry { change, remainder: remainder_of(change, progress, closed) })
 
   is_kept = conflicts.settle(entries.filter_map(entry => entry.remainder.rule))
   var next = 0
@@ -105,6 +100,15 @@ fn judge(known: History, progress: Progress) -> List<Entry> {
   }
 
   entries
+}
+
+// A request that the mill has closed keeps the mill's reason, unless it has come true after all, as
+// a batch does if the slabs that the mill left behind are canceled.
+fn remainder_of(change: Edit, progress: Progress, closed: Map<EditId, Reason>) -> Remainder {
+  left = progress.remainder(change.request)
+  if left.outcome.is_granted() { return left }
+  reason = closed.get(change.id) else return left
+  Remainder { outcome: :dropped(reason) }
 }
 
 fn Entry.kept_rule(self) -> Rule? {

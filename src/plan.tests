@@ -1,6 +1,6 @@
 import random { Rng }
-import ./facts { EditId, Request }
-import ./models { every_order, first_slabs, grants, random_request }
+import ./facts { Request }
+import ./models { after_last_split, every_order, first_slabs, grants, random_request }
 
 fn ask(edit known: History, request: Request) -> EditId {
   change = known.next_edit(1, request)
@@ -94,15 +94,6 @@ test "each verdict is true of the queue, as trying every order shows" (seed: u64
 
     expect possible.has(merged.queue)
   }
-}
-
-fn after_last_split(batch: [Slab], started: [Slab], queue: [Slab]) -> List<Slab> {
-  var rest = queue[started.size..].filter(slab => batch.has(slab))
-  for slab in reverse started {
-    if batch.has(slab) { rest.push(slab) } else if not rest.is_empty() { break }
-  }
-
-  rest
 }
 
 test "rolling never reshuffles the queue, or makes a known request late" (seed: u64) {

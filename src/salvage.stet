@@ -8,6 +8,9 @@ pub type Outcome =
   | salvaged(Reason)  // Part of a batch is kept together.
   | dropped(Reason)
 
+// Whether the request is carried out for all of its slabs that aren't canceled.
+pub fn Outcome.is_granted(self) -> Bool { self is :kept | :salvaged(:canceled(_)) }
+
 // `rule` is what the request still asks of the waiting slabs, and `outcome` is what becomes of the
 // request if that's granted.
 pub data Remainder { outcome: Outcome, rule: Rule? = none }

@@ -1,0 +1,204 @@
+// Planners edit in ignorance of each other, and the mill rolls on what it has heard so far. After
+// each step, the node's verdicts are compared with trying every order of its waiting slabs.
+import random
+import ./facts { EditId, NodeId, Reason, Request, mill }
+import ./models { after_last_split, every_order, first_slabs, grants, random_request }
+import ./node { Node }
+import ./plant { Slab }
+import ./salvage { Outcome }
+
+type Shift {
+  nodes: List<Node>,
+  depths: Map<EditId, Int> = Map(),  // The longest chain of edits behind each edit.
+  rolled_past: Map<EditId, Passing> = Map(),
+}
+
+// The start that put a request out of reach, and what the mill said of the request at the time.
+data Passing { position: Int, outcome: Outcome }
+
+fn Shift.new(slab_count: Size, node_count: Size) -> Shift {
+  Shift { nodes: List.filled_by(node_count, id => node.recover(id, slab_count, node_count, [])) }
+}
+
+fn Shift.submit(edit self, id: NodeId, request: Request) -> EditId {
+  deepest = @nodes[id].known.edits.flatten().map(heard => @depths[heard.id]).max() else 0
+  :edited(made) = @nodes[id].submit(request) else panic("a request makes an edit")
+  @depths[made.id] = deepest + 1
+  @check(id)
+  made.id
+}
+
+// `to` hears at most `limit` facts, as it would if a crash tore its save.
+fn Shift.pull(edit self, to: NodeId, from: NodeId, limit: Size = 99) {
+  question = @nodes[to].question()
+  some(:tell(news)) = @nodes[from].receive(question).reply else return
+  _ = @nodes[to].receive(:tell(news.first_items(limit).list()))
+  @check(to)
+}
+
+fn Shift.start(edit self) {
+  was = View(@nodes[mill])
+  verdicts = @nodes[mill].current_plan().verdicts()
+  _ = @nodes[mill].start_next()
+  now = View(@nodes[mill])
+  expect now.queue == was.queue
+  for verdict in verdicts {
+    goal = was.best_case(verdict.change.request).goal else continue
+    if not now.allows([goal]) and not @rolled_past.has(verdict.change.id) {
+      expect verdict.outcome is :dropped(_)
+      @rolled_past[verdict.change.id] = Passing {
+        position: was.started.size,
+        outcome: verdict.outcome,
+      }
+    }
+  }
+
+  @check(mill)
+}
+
+fn Shift.outcome(self, id: NodeId, change: EditId) -> Outcome? {
+  verdicts = @nodes[id].current_plan().verdicts()
+  verdicts.first_where(verdict => verdict.change.id == change)?.outcome
+}
+
+fn Shift.check(self, id: NodeId) {
+  view = View(@nodes[id])
+  verdicts = @nodes[id].current_plan().verdicts()
+  expect verdicts.map(verdict => verdict.change)
+    == @nodes[id].known.edits.flatten().sorted_by(made => (@depths[made.id], -made.id.author))
+
+  var possible = copy view.orders, winners = Map<EditId, Request>()
+  for verdict in reverse verdicts {
+    best = view.best_case(verdict.change.request)
+    can_be_granted = best.outcome is :kept | :salvaged(:canceled(_))
+    if not can_be_granted
+        and @rolled_past.get(verdict.change.id) is some(passing)
+        and passing.position < view.started.size {
+      expect verdict.outcome == passing.outcome
+      continue
+    }
+
+    goal = best.goal else {
+      expect verdict.outcome == best.outcome
+      continue
+    }
+
+    granting = possible.filter(queue => grants(queue, goal))
+    if not granting.is_empty() {
+      expect verdict.outcome == best.outcome
+      possible = granting
+      winners[verdict.change.id] = goal
+    } else if best.outcome is :salvaged(:too_late(slab)) {
+      expect verdict.outcome == :dropped(:too_late(slab))
+    } else {
+      :dropped(:overruled(rivals)) = verdict.outcome else panic("a loser isn't overruled")
+      expect rivals.all(rival => winners.has(rival))
+      view.expect_fair_blame(goal, rivals.map(rival => winners[rival]))
+    }
+  }
+
+  expect possible.has(view.queue)
+}
+
+// The rivals rule the loser out, and each of them is needed for that.
+fn View.expect_fair_blame(self, loser: Request, rivals: [Request]) {
+  expect not @allows(rivals + [loser])
+  for spared in 0..rivals.size {
+    expect @allows(rivals[..spared] + rivals[spared + 1..] + [loser])
+  }
+}
+
+// One node's queue, and every queue that it could have chosen.
+type View { queue: List<Slab>, started: List<Slab>, orders: List<List<Slab>> }
+
+fn View.new(viewer: Node) -> View {
+  queue = viewer.current_plan().queue
+  started = viewer.known.started()
+  View { queue, started, orders: every_order(queue[started.size..]).map(rest => started + rest) }
+}
+
+fn View.allows(self, requests: [Request]) -> Bool {
+  @orders.any(queue => requests.all(request => grants(queue, request)))
+}
+
+// What would become of a request that had no rivals, and what the queue would have to do for that.
+data BestCase { outcome: Outcome, goal: Request? = none }
+
+fn View.best_case(self, request: Request) -> BestCase {
+  match request {
+    :cancel(slab) => BestCase {
+      outcome: if @started.has(slab) { :dropped(:too_late(slab)) } else { :kept },
+    }
+    :before(first, second) => if @first_canceled([first, second]) is some(slab) {
+      BestCase { outcome: :dropped(:canceled(slab)) }
+    } else if @allows([request]) {
+      BestCase { outcome: :kept, goal: request }
+    } else {
+      BestCase { outcome: :dropped(:too_late(second)) }
+    }
+    :together(batch) => if not @allows([request]) {
+      first =
+        @started.first_where(slab => batch.has(slab)) else panic("only a start splits a batch")
+      part_of_batch(after_last_split(batch, @started, @queue), :too_late(first))
+    } else if @first_canceled(batch) is some(gone) {
+      part_of_batch(batch.filter(slab => @queue.has(slab)), :canceled(gone))
+    } else {
+      BestCase { outcome: :kept, goal: request }
+    }
+  }
+}
+
+fn View.first_canceled(self, slabs: [Slab]) -> Slab? {
+  slabs.first_where(slab => not @queue.has(slab))
+}
+
+fn part_of_batch(rest: List<Slab>, reason: Reason) -> BestCase {
+  if rest.size < 2 { return BestCase { outcome: :dropped(reason) } }
+  BestCase { outcome: :salvaged(reason), goal: :together(rest) }
+}
+
+test "every node's verdicts agree with trying every order, whatever it has heard" (seed: u64) {
+  var rng = random.new(seed), shift = Shift(5, 4)
+  for _ in 0..40 {
+    id = Size(rng.below(4))
+    match rng.below(10) {
+      0..=3 => _ = shift.submit(id, random_request(edit rng, first_slabs(5)))
+      4..=6 => shift.pull(mill, id, Size(rng.between(1, 6)))
+      7..=8 => shift.pull(id, Size(rng.below(4)), Size(rng.between(1, 12)))
+      else => shift.start()
+    }
+  }
+
+  for id in 1..4 { shift.pull(mill, id) }
+  for id in 1..4 {
+    shift.pull(id, mill)
+    expect shift.nodes[id].current_plan() == shift.nodes[mill].current_plan()
+  }
+}
+
+test "a request that the mill rolled past keeps its reason when its rival loses" {
+  var shift = Shift(3, 3)
+  loser = shift.submit(1, :before(2, 0))
+  first = shift.submit(1, :before(0, 1))
+  second = shift.submit(1, :before(1, 2))
+  shift.pull(mill, 1)
+  shift.pull(2, 1)
+  unheard = shift.submit(2, :before(2, 1))
+  shift.start()
+  shift.pull(2, mill)
+  expect shift.outcome(2, second) == :dropped(:overruled([unheard]))
+  expect shift.outcome(2, loser) == :dropped(:overruled([second, first]))
+}
+
+test "a batch that the mill rolled past is kept if the slab that it left behind is canceled" {
+  var shift = Shift(4, 3)
+  batch = shift.submit(1, :together([0, 1, 3]))
+  _ = shift.submit(1, :before(1, 2))
+  _ = shift.submit(1, :before(2, 3))
+  _ = shift.submit(2, :cancel(3))
+  shift.pull(mill, 1)
+  for _ in 0..3 { shift.start() }
+  expect shift.outcome(mill, batch) is some(:dropped(:overruled(_)))
+  shift.pull(mill, 2)
+  expect shift.outcome(mill, batch) == :salvaged(:canceled(3))
+}
