@@ -20,8 +20,8 @@
 6. Every width change beyond the plant's limits is reported, and no other is.
 
 ## Other rules
-- "Put A before B" brings A forward, with whatever has to go with it, and doesn't send B back. A
-  batch gathers where its earliest slab was.
+- "Put A before B" brings A forward, with whatever has to go with it, and doesn't send B back. Slabs
+  that are brought forward together keep their order if they can. A batch gathers where its earliest slab was.
 - A request that the mill happened to satisfy counts as kept, even if the mill hadn't heard of it.
 - A cancellation beats any ordering request, however new. A batch goes on without its canceled
   slabs, and is dropped if fewer than two are left.

@@ -18,6 +18,19 @@ pub fn every_order(slabs: [Slab]) -> List<List<Slab>> {
   orders
 }
 
+// The orders that are one swap nearer to the original, leaving the first `fixed` slabs alone.
+pub fn with_neighbors_put_back(order: [Slab], fixed: Size) -> List<List<Slab>> {
+  var orders = List<List<Slab>>()
+  for at in fixed + 1..order.size {
+    if order[at - 1] < order[at] { continue }
+    var tidier = order.list()
+    tidier.swap(at - 1, at)
+    orders.push(tidier)
+  }
+
+  orders
+}
+
 pub fn position(order: [Slab], slab: Slab) -> Int { order.find(slab) else panic("a slab is lost") }
 
 pub fn is_unbroken(order: [Slab], batch: [Slab]) -> Bool {

@@ -3,7 +3,7 @@
 // Batches that share slabs form a block, which is rolled back to back. Blocks can go in any order,
 // but overlapping batches fix the order within one, apart from its direction. So the search never
 // has to go back: it orders the blocks, and then solves each one separately.
-import graph { Graph, UnionFind }
+import graph { UnionFind }
 import ./plant { Slab }
 
 // A rule names only slabs that are waiting, and none of them twice.
@@ -66,12 +66,10 @@ fn solve(take problem: Problem) -> List<Slab>? {
 
   linked = linked_blocks(problem)
   blocks = if linked.size > 1 {
-    pull_forward(linked, problem.pairs)
+    try pull_forward(linked, problem.pairs)
   } else {
-    orient(try line_up(problem.batches), problem.pairs)
+    try orient(try line_up(problem.batches), problem.pairs)
   }
-
-  if not goes_forward(blocks, problem.pairs) { return none }
 
   var order = List<Slab>()
   for inner in take divide(problem, blocks) { order.append(try solve(inner)) }
@@ -126,22 +124,42 @@ fn goes_forward(blocks: [Block], pairs: [Pair]) -> Bool {
   pairs.all(pair => numbers[pair.first] <= numbers[pair.second])
 }
 
-// Takes the blocks in turn, each just after those that have to precede it. So "put A before B"
-// brings A forward, and doesn't send B back. If the pairs form a cycle, one of them is left broken.
-fn pull_forward(blocks: [Block], pairs: [Pair]) -> List<Block> {
+// Puts each block in turn as early as the pairs allow. So "put A before B" brings A forward, and
+// doesn't send B back. Returns none if the pairs form a cycle.
+fn pull_forward(blocks: [Block], pairs: [Pair]) -> List<Block>? {
   numbers = block_numbers(blocks)
-  var earlier = List.filled(blocks.size, List<Int>())
-  for pair in pairs { earlier[numbers[pair.second]].push(numbers[pair.first]) }
-  for edit list in earlier { list.sort() }
-  all = List.filled_by(blocks.size, number => number)
-  Graph.of_lists(earlier).postorder(all).map(number => blocks[number])
+  var earlier = List.filled(blocks.size, List<Int>()), later_count = List.filled(blocks.size, 0)
+  for pair in pairs {
+    (first, second) = (numbers[pair.first], numbers[pair.second])
+    if first == second { continue }
+    earlier[second].push(first)
+    later_count[first] += 1
+  }
+
+  // From the back, take the latest block that needn't precede any that are left. Working from the
+  // front would reorder blocks that are brought forward together.
+  free = List.filled_by(blocks.size, number => number).filter(number => later_count[number] == 0)
+  var ready = Heap.of(free, (a, b) => a > b), backward = List<Block>()
+  while ready.pop((a, b) => a > b) is some(last) {
+    backward.push(blocks[last])
+    for number in earlier[last] {
+      later_count[number] -= 1
+      if later_count[number] == 0 { ready.push(number, (a, b) => a > b) }
+    }
+  }
+
+  if backward.size < blocks.size { return none }
+  backward.reverse()
+  backward
 }
 
 // Chooses a direction for a line of blocks: the nearer to the original order, if the pairs allow.
-fn orient(take line: List<Block>, pairs: [Pair]) -> List<Block> {
+// Returns none if they allow neither.
+fn orient(take line: List<Block>, pairs: [Pair]) -> List<Block>? {
   if line[0].sorted() > line[line.size - 1].sorted() { line.reverse() }
-  if not goes_forward(line, pairs) { line.reverse() }
-  line
+  if goes_forward(line, pairs) { return line }
+  line.reverse()
+  if goes_forward(line, pairs) { line } else { none }
 }
 
 // Cuts linked batches into a line of blocks, so that each batch is either a run of whole blocks or

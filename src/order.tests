@@ -1,5 +1,5 @@
 import random
-import ./models { every_order, first_slabs, obeys, random_rule }
+import ./models { every_order, first_slabs, obeys, position, random_rule, with_neighbors_put_back }
 
 const five: List<Slab> = [0, 1, 2, 3, 4]
 
@@ -75,4 +75,86 @@ test "rules that are read off a long order can always be arranged" (seed: u64) {
 
   order = arrange(first_slabs(30), rules) else panic("no order was found")
   expect order.sorted() == first_slabs(30) and rules.all(rule => obeys(order, rule))
+}
+
+test "slabs that are brought forward together keep their order" {
+  expect arrange(five, [:before(3, 0), :before(4, 0), :before(1, 4)]) == [1, 3, 4, 0, 2]
+}
+
+test "slabs leave their original order only where a rule makes them" (seed: u64) {
+  var rng = random.new(seed), rules = List<Rule>()
+  slabs = first_slabs(12)
+  for count in 0..24 {
+    rule = random_rule(edit rng, slabs)
+    if count < 16 and rule is not :before(_, _) { continue }  // Early batches leave few choices.
+    order = arrange(slabs, rules + [rule]) else continue
+    rules.push(rule)
+    for tidier in with_neighbors_put_back(order, 0) {
+      expect rules.any(kept => not obeys(tidier, kept))
+    }
+
+    for at, slab in order {
+      has_overtaken = order[at..].any(later => later < slab)
+      if has_overtaken { expect rules.any(kept => can_bring_forward(kept, slab)) }
+    }
+  }
+}
+
+fn can_bring_forward(rule: Rule, slab: Slab) -> Bool {
+  match rule {
+    :before(first, _) => slab == first
+    :together(batch) | :next(batch) => batch.has(slab)
+  }
+}
+
+test "rules that the original order obeys move nothing" (seed: u64) {
+  var rng = random.new(seed)
+  slabs = first_slabs(7)
+  rules = List.filled_by(rng.below(80), _ => random_rule(edit rng, slabs))
+  expect arrange(slabs, rules.filter(rule => obeys(slabs, rule))) == slabs
+}
+
+// Batches that partly overlap are left to the tests above, since their ends choose their direction.
+test "each slab in turn goes as early as the rules allow" (seed: u64) {
+  var rng = random.new(seed), rules = List<Rule>()
+  slabs = first_slabs(6)
+  var valid = earliest_first(slabs)
+  for _ in 0..10 {
+    rule = random_rule(edit rng, slabs)
+    remaining = valid.filter(order => obeys(order, rule))
+    if remaining.is_empty() or rules.any(kept => partly_overlap(kept, rule)) { continue }
+    rules.push(rule)
+    valid = remaining
+    expect arrange(slabs, rules) == valid[0]
+  }
+}
+
+fn partly_overlap(one: Rule, other: Rule) -> Bool {
+  match (one, other) {
+    (:together(a) | :next(a), :together(b) | :next(b)) =>
+      0 < a.count(slab => b.has(slab)) < min(a.size, b.size)
+    else => false
+  }
+}
+
+test "every set of pairs among four slabs has each slab as early as it can be" {
+  slabs = first_slabs(4)
+  var rules = List<Rule>()
+  for high in slabs {
+    for low in slabs[..high] {
+      match each(0..3) {
+        1 => rules.push(:before(low, high))
+        2 => rules.push(:before(high, low))
+        else => {}
+      }
+    }
+  }
+
+  best = earliest_first(slabs).filter(order => rules.all(rule => obeys(order, rule)))
+  expect arrange(slabs, rules) == best.first()
+}
+
+// Every order, by how early it has the first slab, and then the second, and so on.
+fn earliest_first(slabs: [Slab]) -> List<List<Slab>> {
+  every_order(slabs).sorted_by(order => slabs.map(slab => position(order, slab)))
 }

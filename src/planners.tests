@@ -2,7 +2,9 @@
 // each step, the node's verdicts are compared with trying every order of its waiting slabs.
 import random
 import ./facts { EditId, NodeId, Reason, Request, mill }
-import ./models { after_last_split, every_order, first_slabs, grants, random_request }
+import ./models {
+  after_last_split, every_order, first_slabs, grants, random_request, with_neighbors_put_back,
+}
 import ./node { Node }
 import ./plant { Slab }
 import ./salvage { Outcome }
@@ -98,6 +100,13 @@ fn Shift.check(self, id: NodeId) {
   }
 
   expect possible.has(view.queue)
+
+  // Only a winner takes the waiting slabs out of their original order.
+  original = view.started + view.queue[view.started.size..].sorted()
+  if possible.has(original) { expect view.queue == original }
+  for tidier in with_neighbors_put_back(view.queue, view.started.size) {
+    expect not possible.has(tidier)
+  }
 }
 
 // The rivals rule the loser out, and each of them is needed for that.
