@@ -17,8 +17,15 @@ pub data EditId { author: NodeId, number: Int }
 // `clock` is a Lamport clock: it's higher than that of every edit that the author had heard of.
 pub data Edit { id: EditId, clock: Int, request: Request }
 
-// Newer edits have higher ranks, and no two edits have the same one.
-pub fn Edit.rank(self) -> (Int, Int) { (@clock, -@id.author) }
+// Newer edits have higher ranks. A rank has the whole id in it, so no two edits have the same one.
+pub fn Edit.rank(self) -> (Int, Int, Int) { (@clock, -@id.author, @id.number) }
+
+// Which of two edits wins. On equal clocks, it's the one from the node that was declared first.
+pub spec fn Edit.outranks(self, other: Edit) -> Bool {
+  if @clock != other.clock { return @clock > other.clock }
+  if @id.author != other.id.author { return @id.author < other.id.author }
+  @id.number > other.id.number
+}
 
 // Why a request isn't carried out in full.
 pub type Reason =

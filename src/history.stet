@@ -7,7 +7,19 @@ pub type History {
   pub readonly slab_count: Size,
   pub readonly starts: List<Start>,
   pub readonly edits: List<List<Edit>>,  // Each author's edits, in the order they were made.
+  latest_clock: Int = 0,
 }
+  // Each fact is kept under its own number.
+  claim every at, start in @starts { start.position == at }
+  claim is_numbered(@edits)
+  // The latest clock is the highest of any edit's, or else 0.
+  claim @latest_clock >= 0
+  claim every made in @edits {
+    every change in made { change.clock <= @latest_clock }
+  }
+  claim @latest_clock == 0 or any made in @edits {
+    any change in made { change.clock == @latest_clock }
+  }
   // No slab starts twice.
   claim every start in @starts { start.slab < @slab_count }
   claim every i in 0..@starts.size {
@@ -16,11 +28,62 @@ pub type History {
   // Nothing that's known is ever changed or forgotten.
   claim every method { keeps_all(old self, self) }
 
+spec fn is_numbered(edits: [List<Edit>]) -> Bool {
+  every author, made in edits {
+    every at, change in made { change.id.author == author and change.id.number == at + 1 }
+  }
+}
+
 pub spec fn keeps_all(was: History, now: History) -> Bool {
   now.slab_count == was.slab_count
     and was.starts.is_prefix_of(now.starts)
     and now.edits.size == was.edits.size
     and every author in 0..was.edits.size { was.edits[author].is_prefix_of(now.edits[author]) }
+}
+
+pub spec fn History.knows(self, fact: Fact) -> Bool {
+  match fact {
+    :edited(change) => @has_edit(change)
+    :started(start) => start.position < @starts.size and @starts[start.position] == start
+  }
+}
+
+pub spec fn History.has_edit(self, change: Edit) -> Bool {
+  change.id.author < @edits.size
+    and 1 <= change.id.number <= @edits[change.id.author].size
+    and @edits[change.id.author][change.id.number - 1] == change
+}
+
+pub spec fn same_plant(one: History, other: History) -> Bool {
+  one.slab_count == other.slab_count and one.edits.size == other.edits.size
+}
+
+// A history that knows all of another's facts has them in the same places.
+pub proof fn knowing_more_keeps_all(was: History, now: History) {
+  require same_plant(was, now)
+  require every fact: Fact {
+    if was.knows(fact) { now.knows(fact) }
+  }
+
+  claim keeps_all(was, now)
+
+  prove every start in was.starts { was.knows(:started(start)) and now.knows(:started(start)) }
+  prove was.starts.is_prefix_of(now.starts)
+  prove every author, made in was.edits { made.is_prefix_of(now.edits[author]) } by {
+    prove every change in made { was.knows(:edited(change)) and now.knows(:edited(change)) }
+  }
+}
+
+// The order in which facts arrived, and how often, leaves no trace.
+pub proof fn same_facts_make_equal_histories(one: History, other: History) {
+  require same_plant(one, other)
+  require every fact: Fact { one.knows(fact) == other.knows(fact) }
+  claim one == other
+
+  knowing_more_keeps_all(one, other)
+  knowing_more_keeps_all(other, one)
+  prove every author in 0..one.edits.size { one.edits[author] == other.edits[author] }
+  prove one.edits == other.edits
 }
 
 // How many starts a history has, and how many edits by each author. It has no gaps, so this says
@@ -58,6 +121,7 @@ pub fn History.learn(edit self, fact: Fact) -> Bool {
     :edited(made) => {
       if made.id.number != @edits[made.id.author].size + 1 { return false }
       @edits[made.id.author].push(made)
+      @latest_clock = max(@latest_clock, made.clock)
     }
     :started(start) => {
       if start.position != @starts.size { return false }
@@ -74,12 +138,42 @@ pub fn History.learn(edit self, fact: Fact) -> Bool {
 
 // The edit that `author` would make next. It outranks every edit that's known here.
 pub fn History.next_edit(self, author: NodeId, request: Request) -> Edit {
-  latest = @edits.filter_map(made => made.last()?.clock).max() else 0
-  Edit { id: EditId { author, number: @edits[author].size + 1 }, clock: latest + 1, request }
+  claim result.request == request and result.id.author == author
+  claim every heard: Edit {
+    if @has_edit(heard) { result.outranks(heard) and result.id != heard.id }
+  }
+
+  Edit { id: EditId { author, number: @edits[author].size + 1 }, clock: @latest_clock + 1, request }
 }
 
 pub fn History.newest_first(self) -> List<Edit> {
-  @edits.flatten().sorted_by(made => made.rank()).reversed()
+  // It has every known edit once, and no two of them tie.
+  claim every change: Edit { result.has(change) == @has_edit(change) }
+  claim is_newest_first(result)
+
+  oldest_first = @edits.flatten().sorted_by(made => made.rank())
+  proof ids_differ(@edits)
+  proof permutation_distinct(oldest_first, @edits.flat_map(made => made), change => change.id)
+  oldest_first.reversed()
+}
+
+proof fn ids_differ(edits: [List<Edit>]) {
+  require is_numbered(edits)
+
+  spec all = edits.flat_map(made => made)
+  claim all.all_distinct(change => change.id)
+  claim every change in all { change.id.author < edits.size }
+
+  if edits.size > 0 {
+    ids_differ(edits[..edits.size - 1])
+    prove all == edits[..edits.size - 1].flat_map(made => made) + edits[edits.size - 1]
+  }
+}
+
+pub spec fn is_newest_first(edits: [Edit]) -> Bool {
+  every j in 0..edits.size {
+    every i in 0..j { edits[i].outranks(edits[j]) }
+  }
 }
 
 // The facts that a node at `version` lacks. Each comes after all the edits that its author had

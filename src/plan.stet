@@ -1,6 +1,6 @@
 // Merges a history into a queue. A plan depends on the history alone, which is why nodes agree.
 import ./conflicts
-import ./facts { Edit, EditId, Reason, Start }
+import ./facts { Edit, EditId, Fact, Reason, Start }
 import ./history { History }
 import ./order { Rule }
 import ./plant { Slab }
@@ -33,6 +33,16 @@ pub fn merge(known: History) -> Plan {
   ordered = in_order(waiting, entries.filter_map(entry => entry.kept_rule()))
 
   Plan { queue: started + ordered, started_count: known.starts.size, entries }
+}
+
+// Nodes that know the same facts settle every contradiction the same way.
+pub proof fn same_facts_make_the_same_plan(one: History, other: History) {
+  require history.same_plant(one, other)
+  require every fact: Fact { one.knows(fact) == other.knows(fact) }
+  claim merge(one).queue == merge(other).queue
+  claim merge(one).verdicts() == merge(other).verdicts()
+
+  history.same_facts_make_equal_histories(one, other)
 }
 
 spec fn cancels(edits: [Edit], slab: Slab) -> Bool {
