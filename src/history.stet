@@ -90,11 +90,22 @@ pub proof fn same_facts_make_equal_histories(one: History, other: History) {
 // exactly which facts it holds.
 pub data Version { starts: Size, edits: List<Size> }
 
+// Whether a history at this version has some fact under the same number.
+pub spec fn Version.covers(self, fact: Fact) -> Bool {
+  match fact {
+    :edited(change) => @edits.get(change.id.author) is some(count) and change.id.number <= count
+    :started(start) => start.position < @starts
+  }
+}
+
 pub fn History.new(slab_count: Size, node_count: Size) -> History {
   History { slab_count, starts: [], edits: List.filled(node_count, List<Edit>()) }
 }
 
 pub fn History.version(self) -> Version {
+  claim result.starts == @starts.size and result.edits.size == @edits.size
+  claim every author, made in @edits { result.edits[author] == made.size }
+
   Version { starts: @starts.size, edits: @edits.map(made => Size(made.size)) }
 }
 
@@ -111,10 +122,23 @@ pub fn History.started(self) -> List<Slab> {
   @starts.map(start => start.slab)
 }
 
+spec fn History.is_next(self, fact: Fact) -> Bool {
+  match fact {
+    :edited(change) =>
+      @edits.get(change.id.author) is some(made) and change.id.number == made.size + 1
+    :started(start) => start.position == @starts.size
+  }
+}
+
 // Adds a fact if it's the next one from its source, and returns whether it was.
 pub fn History.learn(edit self, fact: Fact) -> Bool {
   claim if fact is :started(start) and start.position == (old @starts).size {
     result and @starts == old @starts + [start]
+  }
+
+  claim result == (old self).is_next(fact)
+  claim every other: Fact {
+    @knows(other) == ((old self).knows(other) or (result and other == fact))
   }
 
   match fact {
@@ -180,8 +204,20 @@ pub spec fn is_newest_first(edits: [Edit]) -> Bool {
 // heard of, so a node that saves only some of them, from the front, still has a history that makes
 // sense.
 pub fn History.facts_since(self, version: Version) -> List<Fact> {
+  claim every fact: Fact {
+    result.has(fact) == (@knows(fact) and not version.covers(fact))
+  }
+
   var unheard = List<Edit>()
-  for author, made in @edits { unheard.extend(after(made, version.edits[author])) }
+  for author, made in @edits {
+    invariant every change: Edit {
+      unheard.has(change)
+        == (change.id.author < author and @has_edit(change) and not version.covers(:edited(change)))
+    }
+
+    unheard.extend(after(made, version.edits[author]))
+  }
+
   unheard.sort_by(made => made.rank())
   unheard.map(made => Fact.edited(made))
     + after(@starts, version.starts).map(start => Fact.started(start))

@@ -4,28 +4,56 @@
 // lost message costs only time. Whatever runs it must append each fact that it returns to a journal
 // before calling it again, and before rolling a slab or confirming an edit. Otherwise a crash could
 // make it reuse the number of a fact that others have seen.
-import ./facts { Fact, NodeId, Request, Start }
+import ./facts { Edit, Fact, NodeId, Request, Start }
 import ./history { History, Version, keeps_all }
 import ./plan { Plan }
 import ./plant { Slab }
 
 pub type Message = ask(Version) | tell(List<Fact>)
 
+pub spec fn Message.carries(self, fact: Fact) -> Bool { self is :tell(news) and news.has(fact) }
+
 pub data Response { to_save: List<Fact> = [], reply: Message? = none }
 
 pub type Node { pub readonly id: NodeId, pub readonly known: History }
   claim every method { keeps_all((old self).known, @known) }
+  claim every method { @id == (old self).id }
+
+// `saved` is exactly what was learned between `was` and `now`.
+pub spec fn has_learned(was: History, now: History, saved: [Fact]) -> Bool {
+  every fact: Fact { saved.has(fact) == (now.knows(fact) and not was.knows(fact)) }
+}
 
 // Starts a node from its journal, which is empty the first time.
 pub fn recover(id: NodeId, slab_count: Size, node_count: Size, journal: [Fact]) -> Node {
+  // It knows every fact in its journal, and no other.
+  claim every fact: Fact { result.known.knows(fact) == journal.has(fact) }
+  claim result.id == id
+  claim result.known.slab_count == slab_count and result.known.edits.size == node_count
+
   var known = History(slab_count, node_count)
-  for fact in journal {
+  for at, fact in journal {
+    invariant every other: Fact { known.knows(other) == journal[..at].has(other) }
+    invariant known.slab_count == slab_count and known.edits.size == node_count
+
     if not known.learn(fact) {
       panic("a journal has its facts in the order they were learned")
     }
   }
 
   Node { id, known }
+}
+
+// A node that has saved all that it knows comes back from a crash exactly as it was.
+pub proof fn recovery_restores_the_node(was: Node, journal: [Fact]) {
+  require every fact: Fact { was.known.knows(fact) == journal.has(fact) }
+  claim if recover(was.id, was.known.slab_count, was.known.edits.size, journal) returns now {
+    now == was
+  }
+
+  if recover(was.id, was.known.slab_count, was.known.edits.size, journal) returns now {
+    history.same_facts_make_equal_histories(was.known, now.known)
+  }
 }
 
 pub fn Node.current_plan(self) -> Plan {
@@ -43,12 +71,24 @@ spec fn begins_with(queue: [Slab], starts: [Start]) -> Bool {
 
 // Any request is accepted. One that can't be carried out is reported by the plan.
 pub fn Node.submit(edit self, request: Request) -> Fact {
+  claim has_learned(old @known, @known, [result])
+  claim result is :edited(made)
+    and made.request == request
+    and made.id.author == @id
+    and every heard: Edit {
+      if (old @known).has_edit(heard) { made.outranks(heard) }
+    }
+
   @originate(:edited(@known.next_edit(@id, request)))
 }
 
 // Starts the first waiting slab of the mill's own plan, if there is one.
 pub fn Node.start_next(edit self) -> Fact? {
   require @id == facts.mill
+  claim match result {
+    some(fact) => fact is :started(_) and has_learned(old @known, @known, [fact])
+    none => @known == old @known
+  }
 
   @originate(:started(try @current_plan().next_start()))
 }
@@ -62,6 +102,16 @@ fn Node.originate(edit self, take fact: Fact) -> Fact {
 pub fn Node.question(self) -> Message { :ask(@known.version()) }
 
 pub fn Node.receive(edit self, message: Message) -> Response {
+  // What it returns for saving is all that it learned, and it only learns what it's told.
+  claim has_learned(old @known, @known, result.to_save)
+  claim every fact in result.to_save { message.carries(fact) }
+
+  // It answers a question with exactly the facts that it knows and the asker lacks.
+  claim every fact: Fact {
+    (result.reply is some(reply) and reply.carries(fact))
+      == (message is :ask(version) and (old @known).knows(fact) and not version.covers(fact))
+  }
+
   var response = Response {}
   match message {
     :ask(version) => {
@@ -69,6 +119,13 @@ pub fn Node.receive(edit self, message: Message) -> Response {
       if not unheard.is_empty() { response.reply = :tell(unheard) }
     }
     :tell(news) => for fact in news {
+      invariant has_learned(old @known, @known, response.to_save)
+      invariant every other: Fact {
+        if (old @known).knows(other) { @known.knows(other) }
+      }
+
+      invariant every saved in response.to_save { news.has(saved) }
+
       if @known.learn(fact) { response.to_save.push(fact) }
     }
   }
