@@ -1,6 +1,7 @@
 // Runs nodes on a simulated network, with simulated disks. The seed decides every fault.
 import random { Rng }
 import ./facts { EditId, Fact, NodeId, Request }
+import ./machine { Machine, carries_on, has_accepted }
 import ./node { Message, Node }
 import ./plant { Slab }
 
@@ -18,67 +19,62 @@ const max_outage: Ticks = 3  // How long a random crash may keep a node down.
 
 pub data Counts { sent: Int = 0, lost: Int = 0, duplicated: Int = 0, crashes: Int = 0 }
 
-// What's in a machine's memory. Its journal is all that survives a crash.
-type Power = up(Node) | rebooting(ticks_left: Int) | down
+data Host {
+  is_online: Bool = true,
+  reboot_in: Int? = none,  // The ticks that are left of a random crash.
+}
 
-data Machine { power: Power, journal: List<Fact> = [], is_online: Bool = true }
 data Packet { from: NodeId, to: NodeId, due: Int, message: Message }
 
 pub type Cluster {
-  slab_count: Size,
   machines: List<Machine>,
+  hosts: List<Host>,  // One for each machine.
   faults: Faults,
   rng: Rng,
   in_flight: List<Packet> = [],
   pub readonly now: Int = 0,
   pub readonly counts: Counts = Counts {},
 }
+  // No fault takes anything out of a journal.
+  claim every method { all_carry_on((old self).machines, @machines) }
 
-// What an edit or a start fails with on a node that has crashed.
-pub data NodeIsDown {}
+spec fn all_carry_on(was: [Machine], now: [Machine]) -> Bool {
+  now.size == was.size and every id in 0..was.size { carries_on(was[id], now[id]) }
+}
 
 pub fn Cluster.new(slab_count: Size, node_count: Size, faults: Faults, seed: u64) -> Cluster {
-  machines = List.filled_by(node_count, id => Machine {
-    power: :up(node.recover(Size(id), slab_count, node_count, [])),
-  })
-
-  Cluster { slab_count, machines, faults, rng: random.new(seed) }
+  machines = List.filled_by(node_count, id => Machine(Size(id), slab_count, node_count))
+  Cluster { machines, hosts: List.filled(node_count, Host {}), faults, rng: random.new(seed) }
 }
 
 // Returns none if the node is down.
-pub fn Cluster.running(self, id: NodeId) -> read Node? {
-  if @machines[id].power is :up(running) { running } else { none }
-}
+pub fn Cluster.running(self, id: NodeId) -> read Node? { @machines[id].running }
 
 pub fn Cluster.submit(edit self, id: NodeId, request: Request) {
-  edit machine = @machines[id]
-  :up(running) = edit machine.power else fail NodeIsDown {}
-  machine.journal.push(running.submit(request))
+  // A running node accepts any edit, and has saved it by the time that it says so.
+  claim fails == ((old @machines)[id].running is none)
+  claim if succeeds { has_accepted((old @machines)[id], @machines[id], request) }
+
+  @machines[id].submit(request)
 }
 
 // Returns false if no slab is waiting.
-pub fn Cluster.start_next(edit self) -> Bool {
-  edit machine = @machines[facts.mill]
-  :up(running) = edit machine.power else fail NodeIsDown {}
-  fact = running.start_next() else return false
-  machine.journal.push(fact)
-  true
-}
+pub fn Cluster.start_next(edit self) -> Bool { @machines[facts.mill].start_next() }
 
 pub fn Cluster.set_online(edit self, id: NodeId, is_online: Bool) {
-  @machines[id].is_online = is_online
+  @hosts[id].is_online = is_online
 }
 
 // The node stays down until it's restarted.
 pub fn Cluster.crash(edit self, id: NodeId) {
-  if @machines[id].power is :up(_) { @counts.crashes += 1 }
-  @machines[id].power = :down
+  if @running(id) is not none { @counts.crashes += 1 }
+  @machines[id].crash()
+  @hosts[id].reboot_in = none
 }
 
 pub fn Cluster.restart(edit self, id: NodeId) {
-  if @machines[id].power is :up(_) { return }
-  recovered = node.recover(id, @slab_count, @machines.size, @machines[id].journal)
-  @machines[id].power = :up(recovered)
+  @machines[id].restart()
+  @hosts[id].reboot_in = none
 }
 
 // Each node asks all the others for news. With no faults, they also get their answers.
@@ -86,7 +82,7 @@ pub fn Cluster.tick(edit self) {
   @now += 1
   @continue_reboots()
   for from in 0..@machines.size {
-    if not @machines[from].is_online { continue }
+    if not @hosts[from].is_online { continue }
     question = @running(from)?.question() else continue
     for to in 0..@machines.size {
       if to != from { @send(from, to, question) }
@@ -105,7 +101,7 @@ pub fn Cluster.tick(edit self) {
   }
 
   for id in 0..@machines.size {
-    if is_failing[id] and @machines[id].power is :up(_) { @crash_briefly(id) }
+    if is_failing[id] and @running(id) is not none { @crash_briefly(id) }
   }
 }
 
@@ -122,14 +118,15 @@ pub fn Cluster.heal(edit self) {
 
 fn Cluster.continue_reboots(edit self) {
   for id in 0..@machines.size {
-    :rebooting(ticks_left) = @machines[id].power else continue
-    if ticks_left > 1 { @machines[id].power = :rebooting(ticks_left - 1) } else { @restart(id) }
+    ticks_left = @hosts[id].reboot_in else continue
+    if ticks_left > 1 { @hosts[id].reboot_in = ticks_left - 1 } else { @restart(id) }
   }
 }
 
 fn Cluster.crash_briefly(edit self, id: NodeId) {
   @counts.crashes += 1
-  @machines[id].power = :rebooting(@rng.between(1, max_outage))
+  @machines[id].crash()
+  @hosts[id].reboot_in = @rng.between(1, max_outage)
 }
 
 fn Cluster.send(edit self, from: NodeId, to: NodeId, message: Message) {
@@ -149,16 +146,8 @@ fn Cluster.send(edit self, from: NodeId, to: NodeId, message: Message) {
 
 // A node that's failing in this tick crashes partway through its first save.
 fn Cluster.deliver(edit self, packet: Packet, is_failing: Bool) {
-  edit machine = @machines[packet.to]
-  if not machine.is_online { return }
-  :up(running) = edit machine.power else return
-  response = running.receive(packet.message)
-  if is_failing and not response.to_save.is_empty() {
-    machine.journal.extend(response.to_save[..@rng.between(0, response.to_save.size)])
-    @crash_briefly(packet.to)
-    return
-  }
-
-  machine.journal.extend(response.to_save)
-  if response.reply is some(reply) { @send(packet.to, packet.from, reply) }
+  if not @hosts[packet.to].is_online or @running(packet.to) is none { return }
+  answer = @machines[packet.to].receive(packet.message, is_failing, edit @rng)
+  if answer is some(reply) { @send(packet.to, packet.from, reply) }
+  if @running(packet.to) is none { @crash_briefly(packet.to) }
 }

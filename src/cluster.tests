@@ -1,4 +1,5 @@
 import ./history { History }
+import ./machine { NodeIsDown }
 import ./models { first_slabs, grants, random_request }
 import ./plan
 
