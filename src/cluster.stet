@@ -35,11 +35,35 @@ pub type Cluster {
   pub readonly now: Int = 0,
   pub readonly counts: Counts = Counts {},
 }
+  claim every id, each in @machines { each.id == id }
+  // Every fact on a disk or on the network has been saved by the node that made it.
+  claim every each in @machines {
+    every fact in each.journal { is_saved_at_source(@machines, fact) }
+  }
+  claim every packet in @in_flight { tells_only_saved(@machines, packet.message) }
   // No fault takes anything out of a journal.
   claim every method { all_carry_on((old self).machines, @machines) }
 
 spec fn all_carry_on(was: [Machine], now: [Machine]) -> Bool {
   now.size == was.size and every id in 0..was.size { carries_on(was[id], now[id]) }
+}
+
+spec fn is_saved_at_source(machines: [Machine], fact: Fact) -> Bool {
+  fact.source() < machines.size and machines[fact.source()].journal.has(fact)
+}
+
+spec fn tells_only_saved(machines: [Machine], message: Message) -> Bool {
+  every fact: Fact {
+    if message.carries(fact) { is_saved_at_source(machines, fact) }
+  }
+}
+
+// Whatever has failed, no two nodes differ about what an edit asks, or which slab started where.
+pub proof fn nodes_never_clash(cluster: Cluster, a: NodeId, b: NodeId, one: Fact, other: Fact) {
+  require a < cluster.machines.size, b < cluster.machines.size
+  require cluster.running(a) is some(first) and first.known.knows(one)
+  require cluster.running(b) is some(second) and second.known.knows(other)
+  claim not one.clashes_with(other)
 }
 
 pub fn Cluster.new(slab_count: Size, node_count: Size, faults: Faults, seed: u64) -> Cluster {
@@ -91,13 +115,12 @@ pub fn Cluster.tick(edit self) {
 
   is_failing = List.filled_by(@machines.size, _ => @rng.below(100) < @faults.crashes)
   while @in_flight.any(packet => packet.due <= @now) {
-    var arriving = List<Packet>()
-    for packet in take @in_flight.take() {
-      if packet.due <= @now { arriving.push(packet) } else { @in_flight.push(packet) }
-    }
+    arriving = @take_due_packets()
+    for packet in arriving {
+      invariant every each in arriving { tells_only_saved(@machines, each.message) }
 
-    @rng.shuffle(edit arriving)
-    for packet in arriving { @deliver(packet, is_failing[packet.to]) }
+      @deliver(packet, is_failing[packet.to])
+    }
   }
 
   for id in 0..@machines.size {
@@ -130,6 +153,8 @@ fn Cluster.crash_briefly(edit self, id: NodeId) {
 }
 
 fn Cluster.send(edit self, from: NodeId, to: NodeId, message: Message) {
+  proved require tells_only_saved(@machines, message)
+
   @counts.sent += 1
   if @rng.below(100) < @faults.loss {
     @counts.lost += 1
@@ -144,8 +169,26 @@ fn Cluster.send(edit self, from: NodeId, to: NodeId, message: Message) {
   }
 }
 
+// They arrive in any order.
+fn Cluster.take_due_packets(edit self) -> List<Packet> {
+  claim every packet in result { tells_only_saved(@machines, packet.message) }
+
+  var arriving = List<Packet>()
+  for packet in take @in_flight.take() {
+    invariant every each in arriving { tells_only_saved(@machines, each.message) }
+    invariant every each in @in_flight { tells_only_saved(@machines, each.message) }
+
+    if packet.due <= @now { arriving.push(packet) } else { @in_flight.push(packet) }
+  }
+
+  @rng.shuffle(edit arriving)
+  arriving
+}
+
 // A node that's failing in this tick crashes partway through its first save.
 fn Cluster.deliver(edit self, packet: Packet, is_failing: Bool) {
+  proved require tells_only_saved(@machines, packet.message)
+
   if not @hosts[packet.to].is_online or @running(packet.to) is none { return }
   answer = @machines[packet.to].receive(packet.message, is_failing, edit @rng)
   if answer is some(reply) { @send(packet.to, packet.from, reply) }

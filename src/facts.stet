@@ -38,3 +38,20 @@ pub type Reason =
 pub data Start { position: Size, slab: Slab, closed: List<(EditId, Reason)> = [] }
 
 pub type Fact = edited(Edit) | started(Start)
+
+// The node that made the fact.
+pub spec fn Fact.source(self) -> NodeId {
+  match self {
+    :edited(change) => change.id.author
+    :started(_) => mill
+  }
+}
+
+// Whether they're different edits with the same id, or different starts at the same position.
+pub spec fn Fact.clashes_with(self, other: Fact) -> Bool {
+  self != other and match (self, other) {
+    (:edited(a), :edited(b)) => a.id == b.id
+    (:started(a), :started(b)) => a.position == b.position
+    else => false
+  }
+}

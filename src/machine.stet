@@ -18,6 +18,10 @@ pub type Machine {
   claim if @running is some(up) {
     up.id == @id and up.known.slab_count == @slab_count and up.known.edits.size == @node_count
   }
+  // No number is used twice, even after a torn save.
+  claim every one in @journal {
+    every other in @journal { not one.clashes_with(other) }
+  }
   // A journal is only ever added to.
   claim every method { carries_on(old self, self) }
 
@@ -65,6 +69,8 @@ pub fn Machine.submit(edit self, request: Request) {
 
 // Returns false if no slab is waiting.
 pub fn Machine.start_next(edit self) -> Bool {
+  claim every fact in @journal { (old @journal).has(fact) or fact.source() == @id }
+
   edit up = @running else fail NodeIsDown {}
   fact = up.start_next() else return false
   @journal.push(fact)
@@ -74,6 +80,11 @@ pub fn Machine.start_next(edit self) -> Bool {
 // Returns the node's reply. A machine that's failing crashes partway through its save, if it has
 // anything to save.
 pub fn Machine.receive(edit self, message: Message, is_failing: Bool, edit rng: Rng) -> Message? {
+  claim every fact in @journal { (old @journal).has(fact) or message.carries(fact) }
+  claim every fact: Fact {
+    if result is some(reply) and reply.carries(fact) { (old @journal).has(fact) }
+  }
+
   edit up = @running else return none
   response = up.receive(message)
   if is_failing and not response.to_save.is_empty() {
