@@ -1,7 +1,7 @@
 // Merges a history into a queue. A plan depends on the history alone, which is why nodes agree.
 import ./conflicts
 import ./facts { Edit, EditId, Fact, Reason, Start }
-import ./history { History }
+import ./history { History, is_newest_first }
 import ./order { Rule }
 import ./plant { Slab }
 import ./salvage { Outcome, Progress, Remainder }
@@ -11,8 +11,11 @@ pub type Plan {
   pub readonly started_count: Size,
   entries: List<Entry>,  // One for each edit, newest first.
 }
+  claim is_newest_first(edits_of(@entries))
 
 data Entry { change: Edit, remainder: Remainder, has_lost: Bool = false }
+
+spec fn edits_of(entries: [Entry]) -> [Edit] { entries.map(entry => entry.change) }
 
 pub data Verdict { change: Edit, outcome: Outcome }
 
@@ -24,6 +27,11 @@ pub fn merge(known: History) -> Plan {
   // Every uncanceled slab appears exactly once, and nothing else appears.
   claim every slab: Slab {
     result.queue.count_of(slab) == if belongs_in_queue(known, slab) { 1 } else { 0 }
+  }
+
+  // Every known edit is judged, and no other.
+  claim every change: Edit {
+    edits_of(result.entries).has(change) == known.has_edit(change)
   }
 
   progress = progress_of(known)
@@ -97,6 +105,8 @@ fn progress_of(known: History) -> Progress {
 }
 
 fn judge(known: History, progress: Progress) -> List<Entry> {
+  claim edits_of(result) == known.newest_first()
+
   closed = Map.of_pairs(known.starts.flat_map(start => start.closed))
   var entries = known.newest_first()
     .map(change => Entry { change, remainder: remainder_of(change, progress, closed) })
@@ -138,8 +148,15 @@ fn in_order(waiting: [Slab], rules: [Rule]) -> List<Slab> {
 
 // What became of each edit, oldest first.
 pub fn Plan.verdicts(self) -> List<Verdict> {
+  claim result.map(verdict => verdict.change) == edits_of(@entries).reversed()
+
   var verdicts = List<Verdict>()
   for at, entry in reverse @entries {
+    invariant verdicts.size == @entries.size - at
+    invariant every i, verdict in verdicts {
+      verdict.change == @entries[@entries.size - 1 - i].change
+    }
+
     outcome: Outcome = if entry.has_lost {
       :dropped(@why_lost(at))
     } else {
@@ -150,6 +167,19 @@ pub fn Plan.verdicts(self) -> List<Verdict> {
   }
 
   verdicts
+}
+
+// No edit is dropped in silence, or reported twice.
+pub proof fn each_edit_gets_one_verdict(known: History, change: Edit) {
+  claim if merge(known) returns merged and merged.verdicts() returns verdicts {
+    verdicts.map(verdict => verdict.change).count_of(change)
+      == if known.has_edit(change) { 1 } else { 0 }
+  }
+
+  if merge(known) returns merged {
+    prove edits_of(merged.entries).all_distinct(each => each)
+    prove edits_of(merged.entries).count_of(change) == if known.has_edit(change) { 1 } else { 0 }
+  }
 }
 
 // Finding the rivals is slow, so it's left until someone asks.
