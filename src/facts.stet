@@ -5,11 +5,44 @@ pub type NodeId = Size
 
 pub const mill: NodeId = 0  // The other nodes are planners.
 
-// A request names no slab twice.
 pub type Request =
   | before(Slab, Slab)    // Roll the first at some time before the second.
   | together(List<Slab>)  // Roll these back to back, in any order.
   | cancel(Slab)
+
+pub spec fn Request.slabs(self) -> [Slab] {
+  match self {
+    :before(first, second) => [first, second]
+    :together(batch) => batch
+    :cancel(slab) => [slab]
+  }
+}
+
+// It names only the plant's slabs, and none twice.
+pub spec fn Request.makes_sense(self, slab_count: Int) -> Bool {
+  @slabs().all_distinct(slab => slab) and every slab in @slabs() { slab < slab_count }
+}
+
+pub fn Request.is_valid(self, slab_count: Size) -> Bool {
+  claim result == @makes_sense(slab_count)
+
+  match self {
+    :before(first, second) => first != second and max(first, second) < slab_count
+    :together(batch) => batch.all(slab => slab < slab_count) and are_distinct(batch)
+    :cancel(slab) => slab < slab_count
+  }
+}
+
+fn are_distinct(slabs: [Slab]) -> Bool {
+  claim result == slabs.all_distinct(slab => slab)
+
+  var seen = Set<Slab>()
+  for slab in slabs {
+    if not seen.add(slab) { return false }
+  }
+
+  true
+}
 
 // Each node numbers its own edits, from 1.
 pub data EditId { author: NodeId, number: Int }

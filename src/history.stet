@@ -12,6 +12,10 @@ pub type History {
   // Each fact is kept under its own number.
   claim every at, start in @starts { start.position == at }
   claim is_numbered(@edits)
+  // A request that makes no sense is never taken in, since it could stop every merge from then on.
+  claim every made in @edits {
+    every change in made { change.request.makes_sense(@slab_count) }
+  }
   // The latest clock is the highest of any edit's, or else 0.
   claim @latest_clock >= 0
   claim every made in @edits {
@@ -144,6 +148,10 @@ pub fn History.learn(edit self, fact: Fact) -> Bool {
   match fact {
     :edited(made) => {
       if made.id.number != @edits[made.id.author].size + 1 { return false }
+      if not made.request.is_valid(@slab_count) {
+        panic("a request names only the plant's slabs, and none twice")
+      }
+
       @edits[made.id.author].push(made)
       @latest_clock = max(@latest_clock, made.clock)
     }

@@ -69,7 +69,7 @@ spec fn begins_with(queue: [Slab], starts: [Start]) -> Bool {
   starts.size <= queue.size and every at, start in starts { queue[at] == start.slab }
 }
 
-// Any request is accepted. One that can't be carried out is reported by the plan.
+// Any valid request is accepted. One that can't be carried out is reported by the plan.
 pub fn Node.submit(edit self, request: Request) -> Fact {
   claim has_learned(old @known, @known, [result])
   claim result is :edited(made)
