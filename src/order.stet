@@ -4,6 +4,7 @@
 // but overlapping batches fix the order within one, apart from its direction. So the search never
 // has to go back: it orders the blocks, and then solves each one separately.
 import graph { UnionFind }
+import ./meaning { is_unbroken, precedes }
 import ./plant { Slab }
 
 // A rule names only slabs that are waiting, and none of them twice.
@@ -14,7 +15,21 @@ pub type Rule =
 
 pub type Batch = List<Slab> where it.size > 0
 
+pub spec fn Rule.is_obeyed_by(self, order: [Slab]) -> Bool {
+  match self {
+    :before(first, second) => precedes(order, first, second)
+    :together(batch) => is_unbroken(order, batch)
+    :next(batch) => every j in 0..order.size {
+      every i in 0..j {
+        if batch.has(order[j]) { batch.has(order[i]) }
+      }
+    }
+  }
+}
+
 pub fn Rule.holds_in(self, order: [Slab]) -> Bool {
+  claim if result and order.all_distinct(slab => slab) { @is_obeyed_by(order) }
+
   match self {
     :before(first, second) => order.find(first) is some(at) and order[at + 1..].has(second)
     :together(batch) =>
@@ -33,7 +48,12 @@ pub fn Rule.is_broken_by_starting(self, slab: Slab) -> Bool {
 }
 
 fn leads(batch: [Slab], order: [Slab]) -> Bool {
-  batch.all(slab => order.first_items(batch.size).has(slab))
+  claim if result and order.all_distinct(slab => slab) {
+    every at, slab in order { batch.has(slab) == (at < batch.size) }
+  }
+
+  front = order.first_items(batch.size)
+  batch.all(slab => front.has(slab)) and front.all(slab => batch.has(slab))
 }
 
 // Returns none only if no order obeys all the rules. `slabs` is in ascending order, and they leave

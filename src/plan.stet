@@ -2,6 +2,7 @@
 import ./conflicts
 import ./facts { Edit, EditId, Fact, Reason, Start }
 import ./history { History, is_newest_first }
+import ./meaning { bears_out }
 import ./order { Rule }
 import ./plant { Slab }
 import ./salvage { Outcome, Progress, Remainder }
@@ -12,6 +13,9 @@ pub type Plan {
   entries: List<Entry>,  // One for each edit, newest first.
 }
   claim is_newest_first(edits_of(@entries))
+  claim every entry in @entries {
+    entry.has_lost or bears_out(@queue, entry.change.request, entry.remainder.outcome)
+  }
 
 data Entry { change: Edit, remainder: Remainder, has_lost: Bool = false }
 
@@ -40,7 +44,30 @@ pub fn merge(known: History) -> Plan {
   started = known.started()
   ordered = in_order(waiting, entries.filter_map(entry => entry.kept_rule()))
 
-  Plan { queue: started + ordered, started_count: known.starts.size, entries }
+  spec rest = ordered
+  prove rest.all_distinct(slab => slab)
+  prove every entry in entries {
+    if entry.kept_rule() is some(rule) { rule.is_obeyed_by(rest) }
+  }
+
+  prove every slab in rest { progress.is_waiting(slab) }
+  queue = started + ordered
+  prove queue[progress.started.size..] == rest
+  prove progress.fits(queue)
+  prove every entry in entries {
+    known.has_edit(entry.change) and entry.change.request.makes_sense(known.slab_count)
+  }
+
+  prove every slab: Slab {
+    if slab < known.slab_count { queue.has(slab) or progress.canceled.has(slab) }
+  }
+
+  prove every entry in entries { progress.has_the_rest(queue, entry.change.request.slabs()) }
+  prove every entry in entries {
+    entry.has_lost or entry.remainder.is_met_by(queue[progress.started.size..])
+  }
+
+  Plan { queue, started_count: known.starts.size, entries }
 }
 
 // Nodes that know the same facts settle every contradiction the same way.
@@ -70,6 +97,10 @@ fn waiting_slabs(slab_count: Size, progress: Progress) -> List<Slab> {
     result.count_of(slab) == if slab < slab_count and progress.is_waiting(slab) { 1 } else { 0 }
   }
 
+  claim every j in 0..result.size {
+    every i in 0..j { result[i] < result[j] }
+  }
+
   var waiting = List<Slab>()
   for next in 0..slab_count {
     if progress.is_waiting(next) { waiting.push(next) }
@@ -84,8 +115,19 @@ fn progress_of(known: History) -> Progress {
     result.canceled.has(slab) == (has_cancel_request(known, slab) and not known.has_started(slab))
   }
 
+  claim result.started.size == known.starts.size
+  claim every at, start in known.starts { result.started.get(start.slab) == at }
+
   var started = Map<Slab, Int>()
-  for at, start in known.starts { started[start.slab] = at }
+  for at, start in known.starts {
+    invariant started.size == at
+    invariant every i in 0..at { started.get(known.starts[i].slab) == i }
+    invariant every slab: Slab {
+      started.has(slab) == any i in 0..at { known.starts[i].slab == slab }
+    }
+
+    started[start.slab] = at
+  }
 
   var canceled = Set<Slab>()
   for author, made in known.edits {
@@ -105,7 +147,12 @@ fn progress_of(known: History) -> Progress {
 }
 
 fn judge(known: History, progress: Progress) -> List<Entry> {
+  proved require every slab: Slab {
+    if has_cancel_request(known, slab) { not progress.is_waiting(slab) }
+  }
+
   claim edits_of(result) == known.newest_first()
+  claim every entry in result { progress.is_enough(entry.remainder, entry.change.request) }
 
   closed = Map.of_pairs(known.starts.flat_map(start => start.closed))
   var entries = known.newest_first()
@@ -125,6 +172,9 @@ fn judge(known: History, progress: Progress) -> List<Entry> {
 // A request that the mill has closed keeps the mill's reason, unless it has come true after all, as
 // a batch does if the slabs that the mill left behind are canceled.
 fn remainder_of(change: Edit, progress: Progress, closed: Map<EditId, Reason>) -> Remainder {
+  proved require if change.request is :cancel(slab) { not progress.is_waiting(slab) }
+  claim progress.is_enough(result, change.request)
+
   left = progress.remainder(change.request)
   if left.outcome.is_granted() { return left }
   reason = closed.get(change.id) else return left
@@ -137,7 +187,9 @@ fn Entry.kept_rule(self) -> Rule? {
 
 // The search only proposes positions, so no mistake in it can lose or repeat a slab.
 fn in_order(waiting: [Slab], rules: [Rule]) -> List<Slab> {
+  proved require waiting.all_distinct(slab => slab)
   claim is_permutation(result, waiting)
+  claim every rule in rules { rule.is_obeyed_by(result) }
 
   proposal = order.arrange(waiting, rules) else panic("the kept rules contradict each other")
   positions = Map.of_pairs(List.filled_by(proposal.size, at => (proposal[at], at)))
@@ -149,6 +201,9 @@ fn in_order(waiting: [Slab], rules: [Rule]) -> List<Slab> {
 // What became of each edit, oldest first.
 pub fn Plan.verdicts(self) -> List<Verdict> {
   claim result.map(verdict => verdict.change) == edits_of(@entries).reversed()
+
+  // A request that's reported as kept is true of the whole queue, started slabs and all.
+  claim every verdict in result { bears_out(@queue, verdict.change.request, verdict.outcome) }
 
   var verdicts = List<Verdict>()
   for at, entry in reverse @entries {

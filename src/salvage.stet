@@ -1,5 +1,6 @@
 // Works out what's left of one request, given what has been started and canceled.
 import ./facts { Reason, Request }
+import ./meaning { bears_out, is_unbroken }
 import ./order { Rule }
 import ./plant { Slab }
 
@@ -22,7 +23,40 @@ pub fn Progress.is_waiting(self, slab: Slab) -> Bool {
   not @started.has(slab) and not @canceled.has(slab)
 }
 
+// The queue has the started slabs in their places, and then only waiting ones.
+pub spec fn Progress.fits(self, queue: [Slab]) -> Bool {
+  @started.size <= queue.size
+    and every at in 0..@started.size { @started.get(queue[at]) == at }
+    and every slab, at in @started { 0 <= at < @started.size and queue[at] == slab }
+    and every at in @started.size..queue.size { not @started.has(queue[at]) }
+    and every slab in queue { not @canceled.has(slab) }
+}
+
+// The queue has each of these slabs that isn't canceled.
+pub spec fn Progress.has_the_rest(self, queue: [Slab], slabs: [Slab]) -> Bool {
+  every slab in slabs { queue.has(slab) or @canceled.has(slab) }
+}
+
+// Nothing was lost in cutting the request down: any queue that obeys what's left bears out the
+// outcome.
+pub spec fn Progress.is_enough(self, left: Remainder, request: Request) -> Bool {
+  every queue: List<Slab> {
+    if @fits(queue)
+        and @has_the_rest(queue, request.slabs())
+        and left.is_met_by(queue[@started.size..]) {
+      bears_out(queue, request, left.outcome)
+    }
+  }
+}
+
+pub spec fn Remainder.is_met_by(self, waiting: [Slab]) -> Bool {
+  if @rule is some(rule) { rule.is_obeyed_by(waiting) }
+}
+
 pub fn Progress.remainder(self, request: Request) -> Remainder {
+  proved require if request is :cancel(slab) { not @is_waiting(slab) }
+  claim @is_enough(result, request)
+
   match request {
     :before(first, second) => @remainder_of_before(first, second)
     :together(batch) => @remainder_of_batch(batch)
@@ -33,6 +67,8 @@ pub fn Progress.remainder(self, request: Request) -> Remainder {
 }
 
 fn Progress.remainder_of_before(self, first: Slab, second: Slab) -> Remainder {
+  claim @is_enough(result, :before(first, second))
+
   for slab in [first, second] {
     if @canceled.has(slab) { return Remainder { outcome: :dropped(:canceled(slab)) } }
   }
@@ -47,16 +83,40 @@ fn Progress.remainder_of_before(self, first: Slab, second: Slab) -> Remainder {
 
 // A batch goes on without its canceled slabs. If the mill has split it, the part after the last
 // split is still worth keeping together.
-fn Progress.remainder_of_batch(self, batch: [Slab]) -> Remainder {
+fn Progress.remainder_of_batch(self, batch: List<Slab>) -> Remainder {
+  claim @is_enough(result, :together(batch))
+
   rolled = batch.filter(slab => @started.has(slab)).sorted_by(slab => @started[slab])
   waiting = batch.filter(slab => @is_waiting(slab))
 
   // Where its slabs would be if the waiting ones went next.
   positions =
     rolled.map(slab => @started[slab]) + List.filled_by(waiting.size, at => @started.size + at)
-  var split_at = 0
-  for at in 1..positions.size {
-    if positions[at] != positions[at - 1] + 1 { split_at = at }
+  split_at = last_split(positions)
+  prove every queue: List<Slab> {
+    if split_at == 0 and @fits(queue) {
+      every at in 0..@started.size {
+        batch.has(queue[at])
+          == (rolled.size > 0 and positions[0] <= at < positions[0] + rolled.size)
+      }
+    }
+  } by {
+    prove every i, slab in rolled { batch.has(slab) and @started.get(slab) == positions[0] + i }
+    prove every slab in batch {
+      if @started.has(slab) { rolled.has(slab) }
+    }
+
+    if rolled.size > 0 { rolled_in_a_run(self, queue, batch, rolled, positions[0]) }
+  }
+
+  prove every queue: List<Slab> {
+    if @fits(queue) {
+      every slab in queue[@started.size..] { batch.has(slab) == waiting.has(slab) }
+    }
+  }
+
+  prove if split_at == 0 and waiting.size > 0 {
+    positions[rolled.size] == @started.size and positions[0] + rolled.size == @started.size
   }
 
   shortfall: Reason? = if split_at > 0 {
@@ -73,4 +133,38 @@ fn Progress.remainder_of_batch(self, batch: [Slab]) -> Remainder {
   if waiting.is_empty() { return Remainder { outcome } }
   is_under_way = split_at < rolled.size
   Remainder { outcome, rule: if is_under_way { :next(waiting) } else { :together(waiting) } }
+}
+
+// Where the last run of consecutive positions begins.
+fn last_split(positions: [Int]) -> Int {
+  claim result == 0
+    or (0 < result < positions.size and positions[result] != positions[result - 1] + 1)
+  claim every at in result..positions.size { positions[at] == positions[result] + at - result }
+
+  var split_at = 0
+  for at in 1..positions.size {
+    if positions[at] != positions[at - 1] + 1 { split_at = at }
+  }
+
+  split_at
+}
+
+proof fn rolled_in_a_run(
+  progress: Progress,
+  queue: [Slab],
+  batch: [Slab],
+  rolled: [Slab],
+  from: Int,
+) {
+  require progress.fits(queue)
+  require every i, slab in rolled { batch.has(slab) and progress.started.get(slab) == from + i }
+  require every slab in batch {
+    if progress.started.has(slab) { rolled.has(slab) }
+  }
+
+  claim every at in 0..progress.started.size {
+    batch.has(queue[at]) == (from <= at < from + rolled.size)
+  }
+
+  prove every at in from..from + rolled.size { queue.get(at) == rolled[at - from] }
 }
