@@ -1,5 +1,5 @@
 // What a verdict says about a queue. Only claims use these, and they share no code with the merge.
-import ./facts { Request }
+import ./facts { Reason, Request }
 import ./plant { Slab }
 import ./salvage { Outcome }
 
@@ -32,4 +32,27 @@ pub spec fn grants(queue: [Slab], request: Request) -> Bool {
 // If the outcome is listed under "Edits kept", the queue does what the request asks.
 pub spec fn bears_out(queue: [Slab], request: Request, outcome: Outcome) -> Bool {
   if outcome is :kept | :salvaged(:canceled(_)) { grants(queue, request) }
+}
+
+// The outcome's reason is true, and it only has none if the request lost no slab to a cancellation.
+pub spec fn explains(
+  queue: [Slab],
+  started_count: Int,
+  request: Request,
+  outcome: Outcome,
+) -> Bool {
+  match outcome {
+    :kept => request is :cancel(_) or every slab in request.slabs() { queue.has(slab) }
+    :salvaged(reason) | :dropped(reason) => is_true(queue, started_count, request, reason)
+  }
+}
+
+pub spec fn is_true(queue: [Slab], started_count: Int, request: Request, reason: Reason) -> Bool {
+  match reason {
+    :too_late(slab) => request.slabs().has(slab)
+      and not grants(queue, request)
+      and any at in 0..started_count { queue.get(at) == slab }
+    :canceled(slab) => request.slabs().has(slab) and not queue.has(slab)
+    :overruled(_) => false  // That takes other edits to show, and not just a queue.
+  }
 }

@@ -2,7 +2,7 @@
 import ./conflicts
 import ./facts { Edit, EditId, Fact, Reason, Start }
 import ./history { History, is_newest_first }
-import ./meaning { bears_out }
+import ./meaning { bears_out, explains }
 import ./order { Rule }
 import ./plant { Slab }
 import ./salvage { Outcome, Progress, Remainder }
@@ -14,10 +14,19 @@ pub type Plan {
 }
   claim is_newest_first(edits_of(@entries))
   claim every entry in @entries {
+    entry.is_closed
+      or explains(@queue, @started_count, entry.change.request, entry.remainder.outcome)
+  }
+  claim every entry in @entries {
     entry.has_lost or bears_out(@queue, entry.change.request, entry.remainder.outcome)
   }
 
-data Entry { change: Edit, remainder: Remainder, has_lost: Bool = false }
+data Entry {
+  change: Edit,
+  remainder: Remainder,
+  is_closed: Bool = false,  // Its outcome is the one that the mill recorded as it rolled past.
+  has_lost: Bool = false,
+}
 
 spec fn edits_of(entries: [Entry]) -> [Edit] { entries.map(entry => entry.change) }
 
@@ -36,6 +45,10 @@ pub fn merge(known: History) -> Plan {
   // Every known edit is judged, and no other.
   claim every change: Edit {
     edits_of(result.entries).has(change) == known.has_edit(change)
+  }
+
+  claim every entry in result.entries {
+    if entry.is_closed { was_closed(known, entry.change.id) }
   }
 
   progress = progress_of(known)
@@ -152,11 +165,13 @@ fn judge(known: History, progress: Progress) -> List<Entry> {
   }
 
   claim edits_of(result) == known.newest_first()
-  claim every entry in result { progress.is_enough(entry.remainder, entry.change.request) }
+  claim every entry in result { entry.follows_from(progress) }
+  claim every entry in result {
+    if entry.is_closed { was_closed(known, entry.change.id) }
+  }
 
   closed = Map.of_pairs(known.starts.flat_map(start => start.closed))
-  var entries = known.newest_first()
-    .map(change => Entry { change, remainder: remainder_of(change, progress, closed) })
+  var entries = known.newest_first().map(change => entry_for(change, progress, closed))
 
   is_kept = conflicts.settle(entries.filter_map(entry => entry.remainder.rule))
   var next = 0
@@ -171,14 +186,33 @@ fn judge(known: History, progress: Progress) -> List<Entry> {
 
 // A request that the mill has closed keeps the mill's reason, unless it has come true after all, as
 // a batch does if the slabs that the mill left behind are canceled.
-fn remainder_of(change: Edit, progress: Progress, closed: Map<EditId, Reason>) -> Remainder {
+fn entry_for(change: Edit, progress: Progress, closed: Map<EditId, Reason>) -> Entry {
   proved require if change.request is :cancel(slab) { not progress.is_waiting(slab) }
-  claim progress.is_enough(result, change.request)
+  claim result.change == change and result.follows_from(progress)
+  claim if result.is_closed {
+    closed.get(change.id) is some(reason)
+      and result.remainder == Remainder { outcome: :dropped(reason) }
+  }
+
+  claim not result.has_lost
 
   left = progress.remainder(change.request)
-  if left.outcome.is_granted() { return left }
-  reason = closed.get(change.id) else return left
-  Remainder { outcome: :dropped(reason) }
+  if not left.outcome.is_granted() and closed.get(change.id) is some(reason) {
+    return Entry { change, remainder: Remainder { outcome: :dropped(reason) }, is_closed: true }
+  }
+
+  Entry { change, remainder: left }
+}
+
+spec fn Entry.follows_from(self, progress: Progress) -> Bool {
+  progress.is_enough(@remainder, @change.request)
+    and (@is_closed or progress.accounts_for(@remainder.outcome, @change.request))
+}
+
+spec fn was_closed(known: History, id: EditId) -> Bool {
+  any start in known.starts {
+    any closing in start.closed { closing.0 == id }
+  }
 }
 
 fn Entry.kept_rule(self) -> Rule? {
@@ -205,12 +239,16 @@ pub fn Plan.verdicts(self) -> List<Verdict> {
   // A request that's reported as kept is true of the whole queue, started slabs and all.
   claim every verdict in result { bears_out(@queue, verdict.change.request, verdict.outcome) }
 
+  claim every at in 0..@entries.size { @is_fair(at, result[@entries.size - 1 - at].outcome) }
+
   var verdicts = List<Verdict>()
   for at, entry in reverse @entries {
     invariant verdicts.size == @entries.size - at
     invariant every i, verdict in verdicts {
       verdict.change == @entries[@entries.size - 1 - i].change
     }
+
+    invariant every i, verdict in verdicts { @is_fair(@entries.size - 1 - i, verdict.outcome) }
 
     outcome: Outcome = if entry.has_lost {
       :dropped(@why_lost(at))
@@ -222,6 +260,57 @@ pub fn Plan.verdicts(self) -> List<Verdict> {
   }
 
   verdicts
+}
+
+spec fn Plan.is_fair(self, at: Int, outcome: Outcome) -> Bool {
+  entry = @entries.get(at) else return false
+  if not entry.has_lost { return outcome == entry.remainder.outcome }
+  outcome is :dropped(reason) and @is_why_lost(at, reason)
+}
+
+spec fn Plan.is_why_lost(self, at: Int, reason: Reason) -> Bool {
+  entry = @entries.get(at) else return false
+  match reason {
+    :overruled(rivals) => every id in rivals {
+      any i in 0..at {
+        @entries[i].change.id == id
+          and not @entries[i].has_lost
+          and @entries[i].remainder.rule is not none
+      }
+    }
+    else => entry.remainder.outcome == :salvaged(reason)
+  }
+}
+
+// Each reason is true of the queue, or else names only newer edits that aren't dropped. This leaves
+// out the requests that the mill has closed, whose reasons were true of its queue at the time.
+pub proof fn reasons_are_true(known: History, merged: Plan, verdicts: List<Verdict>, at: Size) {
+  require merged == merge(known), verdicts == merged.verdicts()
+  require at < verdicts.size and not was_closed(known, verdicts[at].change.id)
+  claim explains(
+    merged.queue,
+    merged.started_count,
+    verdicts[at].change.request,
+    verdicts[at].outcome,
+  ) or blames_newer_winners(verdicts, verdicts[at])
+
+  spec last = verdicts.size - 1
+  prove every i, entry in merged.entries {
+    verdicts[last - i].change == entry.change and merged.is_fair(i, verdicts[last - i].outcome)
+  }
+
+  prove merged.is_fair(last - at, verdicts[at].outcome)
+    and verdicts[at].change == merged.entries[last - at].change
+}
+
+spec fn blames_newer_winners(verdicts: [Verdict], loser: Verdict) -> Bool {
+  loser.outcome is :dropped(:overruled(rivals)) and every id in rivals {
+    any winner in verdicts {
+      winner.change.id == id
+        and winner.change.outranks(loser.change)
+        and winner.outcome is not :dropped(_)
+    }
+  }
 }
 
 // No edit is dropped in silence, or reported twice.
@@ -239,6 +328,8 @@ pub proof fn each_edit_gets_one_verdict(known: History, change: Edit) {
 
 // Finding the rivals is slow, so it's left until someone asks.
 fn Plan.why_lost(self, at: Int) -> Reason {
+  claim @is_why_lost(at, result)
+
   loser = @entries[at].remainder
   if loser.outcome is :salvaged(:too_late(slab)) { return :too_late(slab) }
 

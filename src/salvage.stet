@@ -1,6 +1,6 @@
 // Works out what's left of one request, given what has been started and canceled.
 import ./facts { Reason, Request }
-import ./meaning { bears_out, is_unbroken }
+import ./meaning { explains, bears_out, is_unbroken }
 import ./order { Rule }
 import ./plant { Slab }
 
@@ -15,6 +15,7 @@ pub fn Outcome.is_granted(self) -> Bool { self is :kept | :salvaged(:canceled(_)
 // `rule` is what the request still asks of the waiting slabs, and `outcome` is what becomes of the
 // request if that's granted.
 pub data Remainder { outcome: Outcome, rule: Rule? = none }
+  where rule is none or outcome is not :dropped(_)
 
 // `started` has each started slab's position in the queue. None of those is in `canceled`.
 pub data Progress { started: Map<Slab, Int>, canceled: Set<Slab> }
@@ -49,6 +50,17 @@ pub spec fn Progress.is_enough(self, left: Remainder, request: Request) -> Bool 
   }
 }
 
+// The outcome's reason holds however the waiting slabs are ordered.
+pub spec fn Progress.accounts_for(self, outcome: Outcome, request: Request) -> Bool {
+  every queue: List<Slab> {
+    if @fits(queue)
+        and @has_the_rest(queue, request.slabs())
+        and request.slabs().all_distinct(slab => slab) {
+      explains(queue, @started.size, request, outcome)
+    }
+  }
+}
+
 pub spec fn Remainder.is_met_by(self, waiting: [Slab]) -> Bool {
   if @rule is some(rule) { rule.is_obeyed_by(waiting) }
 }
@@ -56,6 +68,7 @@ pub spec fn Remainder.is_met_by(self, waiting: [Slab]) -> Bool {
 pub fn Progress.remainder(self, request: Request) -> Remainder {
   proved require if request is :cancel(slab) { not @is_waiting(slab) }
   claim @is_enough(result, request)
+  claim @accounts_for(result.outcome, request)
 
   match request {
     :before(first, second) => @remainder_of_before(first, second)
@@ -68,6 +81,7 @@ pub fn Progress.remainder(self, request: Request) -> Remainder {
 
 fn Progress.remainder_of_before(self, first: Slab, second: Slab) -> Remainder {
   claim @is_enough(result, :before(first, second))
+  claim @accounts_for(result.outcome, :before(first, second))
 
   for slab in [first, second] {
     if @canceled.has(slab) { return Remainder { outcome: :dropped(:canceled(slab)) } }
@@ -85,6 +99,7 @@ fn Progress.remainder_of_before(self, first: Slab, second: Slab) -> Remainder {
 // split is still worth keeping together.
 fn Progress.remainder_of_batch(self, batch: List<Slab>) -> Remainder {
   claim @is_enough(result, :together(batch))
+  claim @accounts_for(result.outcome, :together(batch))
 
   rolled = batch.filter(slab => @started.has(slab)).sorted_by(slab => @started[slab])
   waiting = batch.filter(slab => @is_waiting(slab))
@@ -117,6 +132,37 @@ fn Progress.remainder_of_batch(self, batch: List<Slab>) -> Remainder {
 
   prove if split_at == 0 and waiting.size > 0 {
     positions[rolled.size] == @started.size and positions[0] + rolled.size == @started.size
+  }
+
+  prove every queue: List<Slab> {
+    if split_at > 0
+        and @fits(queue)
+        and @has_the_rest(queue, batch)
+        and batch.all_distinct(slab => slab) {
+      not is_unbroken(queue, batch)
+    }
+  } by {
+    prove split_at <= rolled.size
+    prove every slab in rolled { batch.has(slab) and @started.has(slab) }
+    prove every slab in batch {
+      if @started.has(slab) { rolled.has(slab) }
+    }
+
+    prove every i, slab in rolled {
+      @started.get(slab) == positions[i] and queue[positions[i]] == slab
+    }
+
+    prove rolled.all_distinct(slab => slab)
+    prove every j in 0..rolled.size {
+      every i in 0..j { positions[i] < positions[j] }
+    }
+
+    spec last = positions[split_at - 1]
+    prove last + 1 < positions[split_at] <= @started.size
+    prove not rolled.has(queue[last + 1])
+    spec later = if split_at < rolled.size { rolled[split_at] } else { waiting[0] }
+    prove batch.has(later) and queue.has(later)
+    a_gap_breaks_it(queue, batch, last, later)
   }
 
   shortfall: Reason? = if split_at > 0 {
@@ -167,4 +213,11 @@ proof fn rolled_in_a_run(
   }
 
   prove every at in from..from + rolled.size { queue.get(at) == rolled[at - from] }
+}
+
+proof fn a_gap_breaks_it(queue: [Slab], batch: [Slab], last: Int, later: Slab) {
+  require 0 <= last and last + 1 < queue.size
+  require batch.has(queue[last]), not batch.has(queue[last + 1])
+  require batch.has(later), queue.has(later), every at in 0..=last { queue[at] != later }
+  claim not is_unbroken(queue, batch)
 }
