@@ -341,6 +341,16 @@ fn Plan.why_lost(self, at: Int) -> Reason {
 
 // The fact that the mill records when it starts the first waiting slab, if there is one.
 pub fn Plan.next_start(self) -> Start? {
+  claim (result is none) == (@started_count >= @queue.size)
+  claim if result is some(start) {
+    start.position == @started_count and start.slab == @queue[@started_count]
+  }
+
+  // It only closes requests that it has dropped, each for the reason that it has now.
+  claim if result is some(start) {
+    every closing in start.closed { @can_close(closing.0, closing.1) }
+  }
+
   slab = try @queue.get(@started_count)
   var start = Start { position: @started_count, slab }
   for at, entry in @entries {
@@ -350,4 +360,10 @@ pub fn Plan.next_start(self) -> Start? {
   }
 
   start
+}
+
+spec fn Plan.can_close(self, id: EditId, reason: Reason) -> Bool {
+  any at, entry in @entries {
+    entry.change.id == id and entry.has_lost and @is_why_lost(at, reason)
+  }
 }

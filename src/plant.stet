@@ -25,6 +25,7 @@ pub fn Plant.width_violations(self, queue: [Slab]) -> List<Violation> {
   }
 
   claim every found in result { is_violation(self, queue, found) }
+  claim every at in 1..result.size { result[at - 1].position < result[at].position }
 
   var violations = List<Violation>()
   for position in 1..queue.size {
