@@ -1,3 +1,5 @@
+import random
+import ./models { first_slabs, random_request }
 import ./node
 import ./plant { Limits, SlabDetails }
 
@@ -54,4 +56,73 @@ test "an empty section says so" {
   text = report_after(0, cancels + [:together([1, 2])])
   expect text.starts_with("Queue: none\nWidth violations: none\nEdits that came too late: none\n")
   expect text.contains("ann #7 (batch B C): B, C are canceled\n")
+}
+
+// The lines under one heading.
+fn listed_under(text: Str, title: Str) -> List<Text> {
+  rest = text.cut_text("{title}:").1 else panic("a heading is missing")
+  lines = rest.lines()[1..].list()
+  end = lines.find_where(line => not line.starts_with("  ")) else lines.size
+  lines[..end].map(line => Text(line.trim()))
+}
+
+test "the report leaves out no slab, violation, edit or reason" (seed: u64) {
+  var rng = random.new(seed), mill = node.recover(0, 7, 1, [])
+  for _ in 0..rng.below(16) {
+    if rng.chance(0.2) { _ = mill.start_next() }
+    _ = mill.submit(random_request(edit rng, first_slabs(7)))
+  }
+
+  slabs = List.filled_by(7, at => SlabDetails { name: "S{at}", width: rng.between(1, 6) })
+  merged = mill.current_plan()
+  text = describe(Plant { slabs, limits: Limits { widen: 1, narrow: 2 } }, ["ann"], merged)
+
+  queued = merged.queue.map(slab => slabs[slab])
+  rows = listed_under(text, "Queue")
+  expect rows.size == queued.size
+  var steep = List<Text>()
+  for at, slab in queued {
+    mark = if at < mill.known.starts.size { "  started" } else { "" }
+    expect rows[at] == "{at + 1}  {slab.name}  {slab.width} mm{mark}"
+    previous = queued.get(at - 1) else continue
+    change = slab.width - previous.width
+    if change > 1 {
+      steep.push("{previous.name} to {slab.name} widens by {change} mm")
+    }
+
+    if change < -2 {
+      steep.push("{previous.name} to {slab.name} narrows by {-change} mm")
+    }
+  }
+
+  expect listed_under(text, "Width violations").map(line => Text(line.cut(',').0)) == steep
+
+  verdicts = merged.verdicts()
+  expect text.count("\n  ann #") == verdicts.size
+  for verdict in verdicts { expect_listed(text, verdict) }
+}
+
+fn expect_listed(text: Str, verdict: Verdict) {
+  title = match verdict.outcome {
+    :kept | :salvaged(:canceled(_)) => "Edits kept"
+    :dropped(:canceled(_) | :overruled(_)) => "Edits dropped for other reasons"
+    else => "Edits that came too late"
+  }
+
+  label = "ann #{verdict.change.id.number} ("
+  lines = listed_under(text, title).filter(line => line.starts_with(label))
+  expect lines.size == 1
+  said = lines[0].cut(')').1 else panic("the label doesn't end")
+  expect said.ends_with("the rest stay together") == (verdict.outcome is :salvaged(_))
+  match verdict.outcome {
+    :kept => expect said == ""
+    :salvaged(reason) | :dropped(reason) => match reason {
+      :too_late(slab) => expect said.contains("had already") and said.contains("S{slab}")
+      :canceled(slab) => expect said.contains("canceled") and said.contains("S{slab}")
+      :overruled(rivals) => {
+        expect said.starts_with(": overruled by ann #") and said.count("#") == rivals.size
+        expect rivals.all(id => said.contains("#{id.number} ("))
+      }
+    }
+  }
 }
