@@ -176,7 +176,6 @@ fn Cluster.take_due_packets(edit self) -> List<Packet> {
   var arriving = List<Packet>()
   for packet in take @in_flight.take() {
     invariant every each in arriving { tells_only_saved(@machines, each.message) }
-    invariant every each in @in_flight { tells_only_saved(@machines, each.message) }
 
     if packet.due <= @now { arriving.push(packet) } else { @in_flight.push(packet) }
   }

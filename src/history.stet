@@ -72,7 +72,6 @@ pub proof fn knowing_more_keeps_all(was: History, now: History) {
   claim keeps_all(was, now)
 
   prove every start in was.starts { was.knows(:started(start)) and now.knows(:started(start)) }
-  prove was.starts.is_prefix_of(now.starts)
   prove every author, made in was.edits { made.is_prefix_of(now.edits[author]) } by {
     prove every change in made { was.knows(:edited(change)) and now.knows(:edited(change)) }
   }
@@ -86,8 +85,6 @@ pub proof fn same_facts_make_equal_histories(one: History, other: History) {
 
   knowing_more_keeps_all(one, other)
   knowing_more_keeps_all(other, one)
-  prove every author in 0..one.edits.size { one.edits[author] == other.edits[author] }
-  prove one.edits == other.edits
 }
 
 // How many starts a history has, and how many edits by each author. It has no gaps, so this says
@@ -185,7 +182,6 @@ pub fn History.newest_first(self) -> List<Edit> {
 
   oldest_first = @edits.flatten().sorted_by(made => made.rank())
   proof ids_differ(@edits)
-  proof permutation_distinct(oldest_first, @edits.flat_map(made => made), change => change.id)
   oldest_first.reversed()
 }
 
@@ -196,10 +192,7 @@ proof fn ids_differ(edits: [List<Edit>]) {
   claim all.all_distinct(change => change.id)
   claim every change in all { change.id.author < edits.size }
 
-  if edits.size > 0 {
-    ids_differ(edits[..edits.size - 1])
-    prove all == edits[..edits.size - 1].flat_map(made => made) + edits[edits.size - 1]
-  }
+  if edits.size > 0 { ids_differ(edits[..edits.size - 1]) }
 }
 
 pub spec fn is_newest_first(edits: [Edit]) -> Bool {

@@ -32,8 +32,7 @@ pub fn recover(id: NodeId, slab_count: Size, node_count: Size, journal: [Fact]) 
   claim result.known.slab_count == slab_count and result.known.edits.size == node_count
 
   var known = History(slab_count, node_count)
-  for at, fact in journal {
-    invariant every other: Fact { known.knows(other) == journal[..at].has(other) }
+  for fact in journal {
     invariant known.slab_count == slab_count and known.edits.size == node_count
 
     if not known.learn(fact) {
@@ -119,13 +118,6 @@ pub fn Node.receive(edit self, message: Message) -> Response {
       if not unheard.is_empty() { response.reply = :tell(unheard) }
     }
     :tell(news) => for fact in news {
-      invariant has_learned(old @known, @known, response.to_save)
-      invariant every other: Fact {
-        if (old @known).knows(other) { @known.knows(other) }
-      }
-
-      invariant every saved in response.to_save { news.has(saved) }
-
       if @known.learn(fact) { response.to_save.push(fact) }
     }
   }

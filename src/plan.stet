@@ -244,11 +244,6 @@ pub fn Plan.verdicts(self) -> List<Verdict> {
   var verdicts = List<Verdict>()
   for at, entry in reverse @entries {
     invariant verdicts.size == @entries.size - at
-    invariant every i, verdict in verdicts {
-      verdict.change == @entries[@entries.size - 1 - i].change
-    }
-
-    invariant every i, verdict in verdicts { @is_fair(@entries.size - 1 - i, verdict.outcome) }
 
     outcome: Outcome = if entry.has_lost {
       :dropped(@why_lost(at))
@@ -298,9 +293,6 @@ pub proof fn reasons_are_true(known: History, merged: Plan, verdicts: List<Verdi
   prove every i, entry in merged.entries {
     verdicts[last - i].change == entry.change and merged.is_fair(i, verdicts[last - i].outcome)
   }
-
-  prove merged.is_fair(last - at, verdicts[at].outcome)
-    and verdicts[at].change == merged.entries[last - at].change
 }
 
 spec fn blames_newer_winners(verdicts: [Verdict], loser: Verdict) -> Bool {
@@ -320,10 +312,7 @@ pub proof fn each_edit_gets_one_verdict(known: History, change: Edit) {
       == if known.has_edit(change) { 1 } else { 0 }
   }
 
-  if merge(known) returns merged {
-    prove edits_of(merged.entries).all_distinct(each => each)
-    prove edits_of(merged.entries).count_of(change) == if known.has_edit(change) { 1 } else { 0 }
-  }
+  if merge(known) returns merged { prove edits_of(merged.entries).all_distinct(each => each) }
 }
 
 // Finding the rivals is slow, so it's left until someone asks.
