@@ -1,4 +1,6 @@
 // Merges a history into a queue. A plan depends on the history alone, which is why nodes agree.
+part proofs/plan
+
 import ./conflicts
 import ./facts { Edit, EditId, Fact, Reason, Start }
 import ./history { History, is_newest_first }
@@ -13,6 +15,7 @@ pub type Plan {
   entries: List<Entry>,  // One for each edit, newest first.
 }
   claim is_newest_first(edits_of(@entries))
+  // Each entry's outcome is true of this queue.
   claim every entry in @entries {
     entry.is_closed
       or explains(@queue, @started_count, entry.change.request, entry.remainder.outcome)
@@ -47,6 +50,7 @@ pub fn merge(known: History) -> Plan {
     edits_of(result.entries).has(change) == known.has_edit(change)
   }
 
+  // An edit only counts as closed if one of the mill's starts says so.
   claim every entry in result.entries {
     if entry.is_closed { was_closed(known, entry.change.id) }
   }
@@ -58,39 +62,10 @@ pub fn merge(known: History) -> Plan {
   ordered = in_order(waiting, entries.filter_map(entry => entry.kept_rule()))
 
   spec rest = ordered
-  prove rest.all_distinct(slab => slab)
-  prove every entry in entries {
-    if entry.kept_rule() is some(rule) { rule.is_obeyed_by(rest) }
-  }
-
-  prove every slab in rest { progress.is_waiting(slab) }
   queue = started + ordered
-  prove queue[progress.started.size..] == rest
-  prove progress.fits(queue)
-  prove every entry in entries {
-    known.has_edit(entry.change) and entry.change.request.makes_sense(known.slab_count)
-  }
-
-  prove every slab: Slab {
-    if slab < known.slab_count { queue.has(slab) or progress.canceled.has(slab) }
-  }
-
-  prove every entry in entries { progress.has_the_rest(queue, entry.change.request.slabs()) }
-  prove every entry in entries {
-    entry.has_lost or entry.remainder.is_met_by(queue[progress.started.size..])
-  }
-
+  prove queue[progress.started.size..] == rest and every slab in rest { progress.is_waiting(slab) }
+  proof verdicts_hold(known, progress, entries, queue)
   Plan { queue, started_count: known.starts.size, entries }
-}
-
-// Nodes that know the same facts settle every contradiction the same way.
-pub proof fn same_facts_make_the_same_plan(one: History, other: History) {
-  require history.same_plant(one, other)
-  require every fact: Fact { one.knows(fact) == other.knows(fact) }
-  claim merge(one).queue == merge(other).queue
-  claim merge(one).verdicts() == merge(other).verdicts()
-
-  history.same_facts_make_equal_histories(one, other)
 }
 
 spec fn cancels(edits: [Edit], slab: Slab) -> Bool {
@@ -204,17 +179,6 @@ fn entry_for(change: Edit, progress: Progress, closed: Map<EditId, Reason>) -> E
   Entry { change, remainder: left }
 }
 
-spec fn Entry.follows_from(self, progress: Progress) -> Bool {
-  progress.is_enough(@remainder, @change.request)
-    and (@is_closed or progress.accounts_for(@remainder.outcome, @change.request))
-}
-
-spec fn was_closed(known: History, id: EditId) -> Bool {
-  any start in known.starts {
-    any closing in start.closed { closing.0 == id }
-  }
-}
-
 fn Entry.kept_rule(self) -> Rule? {
   if @has_lost { none } else { @remainder.rule }
 }
@@ -239,6 +203,7 @@ pub fn Plan.verdicts(self) -> List<Verdict> {
   // A request that's reported as kept is true of the whole queue, started slabs and all.
   claim every verdict in result { bears_out(@queue, verdict.change.request, verdict.outcome) }
 
+  // Only a loser's outcome is changed, and it's dropped with the reason that it lost.
   claim every at in 0..@entries.size { @is_fair(at, result[@entries.size - 1 - at].outcome) }
 
   var verdicts = List<Verdict>()
@@ -255,64 +220,6 @@ pub fn Plan.verdicts(self) -> List<Verdict> {
   }
 
   verdicts
-}
-
-spec fn Plan.is_fair(self, at: Int, outcome: Outcome) -> Bool {
-  entry = @entries.get(at) else return false
-  if not entry.has_lost { return outcome == entry.remainder.outcome }
-  outcome is :dropped(reason) and @is_why_lost(at, reason)
-}
-
-spec fn Plan.is_why_lost(self, at: Int, reason: Reason) -> Bool {
-  entry = @entries.get(at) else return false
-  match reason {
-    :overruled(rivals) => every id in rivals {
-      any i in 0..at {
-        @entries[i].change.id == id
-          and not @entries[i].has_lost
-          and @entries[i].remainder.rule is not none
-      }
-    }
-    else => entry.remainder.outcome == :salvaged(reason)
-  }
-}
-
-// Each reason is true of the queue, or else names only newer edits that aren't dropped. This leaves
-// out the requests that the mill has closed, whose reasons were true of its queue at the time.
-pub proof fn reasons_are_true(known: History, merged: Plan, verdicts: List<Verdict>, at: Size) {
-  require merged == merge(known), verdicts == merged.verdicts()
-  require at < verdicts.size and not was_closed(known, verdicts[at].change.id)
-  claim explains(
-    merged.queue,
-    merged.started_count,
-    verdicts[at].change.request,
-    verdicts[at].outcome,
-  ) or blames_newer_winners(verdicts, verdicts[at])
-
-  spec last = verdicts.size - 1
-  prove every i, entry in merged.entries {
-    verdicts[last - i].change == entry.change and merged.is_fair(i, verdicts[last - i].outcome)
-  }
-}
-
-spec fn blames_newer_winners(verdicts: [Verdict], loser: Verdict) -> Bool {
-  loser.outcome is :dropped(:overruled(rivals)) and every id in rivals {
-    any winner in verdicts {
-      winner.change.id == id
-        and winner.change.outranks(loser.change)
-        and winner.outcome is not :dropped(_)
-    }
-  }
-}
-
-// No edit is dropped in silence, or reported twice.
-pub proof fn each_edit_gets_one_verdict(known: History, change: Edit) {
-  claim if merge(known) returns merged and merged.verdicts() returns verdicts {
-    verdicts.map(verdict => verdict.change).count_of(change)
-      == if known.has_edit(change) { 1 } else { 0 }
-  }
-
-  if merge(known) returns merged { prove edits_of(merged.entries).all_distinct(each => each) }
 }
 
 // Finding the rivals is slow, so it's left until someone asks.
@@ -335,7 +242,7 @@ pub fn Plan.next_start(self) -> Start? {
     start.position == @started_count and start.slab == @queue[@started_count]
   }
 
-  // It only closes requests that it has dropped, each for the reason that it has now.
+  // It only closes requests that it has dropped, and it blames only newer winners or a split batch.
   claim if result is some(start) {
     every closing in start.closed { @can_close(closing.0, closing.1) }
   }
@@ -349,10 +256,4 @@ pub fn Plan.next_start(self) -> Start? {
   }
 
   start
-}
-
-spec fn Plan.can_close(self, id: EditId, reason: Reason) -> Bool {
-  any at, entry in @entries {
-    entry.change.id == id and entry.has_lost and @is_why_lost(at, reason)
-  }
 }

@@ -1,6 +1,8 @@
 // Works out what's left of one request, given what has been started and canceled.
+part proofs/salvage
+
 import ./facts { Reason, Request }
-import ./meaning { explains, bears_out, is_unbroken }
+import ./meaning { bears_out, explains, is_unbroken }
 import ./order { Rule }
 import ./plant { Slab }
 
@@ -108,61 +110,11 @@ fn Progress.remainder_of_batch(self, batch: List<Slab>) -> Remainder {
   positions =
     rolled.map(slab => @started[slab]) + List.filled_by(waiting.size, at => @started.size + at)
   split_at = last_split(positions)
-  prove every queue: List<Slab> {
-    if split_at == 0 and @fits(queue) {
-      every at in 0..@started.size {
-        batch.has(queue[at])
-          == (rolled.size > 0 and positions[0] <= at < positions[0] + rolled.size)
-      }
-    }
-  } by {
-    prove every i, slab in rolled { batch.has(slab) and @started.get(slab) == positions[0] + i }
-    prove every slab in batch {
-      if @started.has(slab) { rolled.has(slab) }
-    }
-
-    if rolled.size > 0 { rolled_in_a_run(self, queue, batch, rolled, positions[0]) }
-  }
-
-  prove every queue: List<Slab> {
-    if @fits(queue) {
-      every slab in queue[@started.size..] { batch.has(slab) == waiting.has(slab) }
-    }
-  }
-
-  prove if split_at == 0 and waiting.size > 0 {
-    positions[rolled.size] == @started.size and positions[0] + rolled.size == @started.size
-  }
-
-  prove every queue: List<Slab> {
-    if split_at > 0
-        and @fits(queue)
-        and @has_the_rest(queue, batch)
-        and batch.all_distinct(slab => slab) {
-      not is_unbroken(queue, batch)
-    }
-  } by {
-    prove split_at <= rolled.size
-    prove every slab in rolled { batch.has(slab) and @started.has(slab) }
-    prove every slab in batch {
-      if @started.has(slab) { rolled.has(slab) }
-    }
-
-    prove every i, slab in rolled {
-      @started.get(slab) == positions[i] and queue[positions[i]] == slab
-    }
-
-    prove rolled.all_distinct(slab => slab)
-    prove every j in 0..rolled.size {
-      every i in 0..j { positions[i] < positions[j] }
-    }
-
-    spec last = positions[split_at - 1]
-    prove last + 1 < positions[split_at] <= @started.size
-    prove not rolled.has(queue[last + 1])
-    spec later = if split_at < rolled.size { rolled[split_at] } else { waiting[0] }
-    prove batch.has(later) and queue.has(later)
-    a_gap_breaks_it(queue, batch, last, later)
+  prove @divides(batch, rolled, waiting) and @lays_out(rolled, waiting, positions)
+  proof if split_at == 0 {
+    unsplit_batch(self, batch, rolled, waiting, positions)
+  } else {
+    split_batch(self, batch, rolled, waiting, positions, split_at)
   }
 
   shortfall: Reason? = if split_at > 0 {
@@ -193,31 +145,4 @@ fn last_split(positions: [Int]) -> Int {
   }
 
   split_at
-}
-
-proof fn rolled_in_a_run(
-  progress: Progress,
-  queue: [Slab],
-  batch: [Slab],
-  rolled: [Slab],
-  from: Int,
-) {
-  require progress.fits(queue)
-  require every i, slab in rolled { batch.has(slab) and progress.started.get(slab) == from + i }
-  require every slab in batch {
-    if progress.started.has(slab) { rolled.has(slab) }
-  }
-
-  claim every at in 0..progress.started.size {
-    batch.has(queue[at]) == (from <= at < from + rolled.size)
-  }
-
-  prove every at in from..from + rolled.size { queue.get(at) == rolled[at - from] }
-}
-
-proof fn a_gap_breaks_it(queue: [Slab], batch: [Slab], last: Int, later: Slab) {
-  require 0 <= last and last + 1 < queue.size
-  require batch.has(queue[last]), not batch.has(queue[last + 1])
-  require batch.has(later), queue.has(later), every at in 0..=last { queue[at] != later }
-  claim not is_unbroken(queue, batch)
 }

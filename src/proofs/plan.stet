@@ -1,0 +1,115 @@
+// What holds from a history all the way to its verdicts, and the terms that the proofs need.
+part of plan
+
+// Nodes that know the same facts settle every contradiction the same way.
+pub proof fn same_facts_make_the_same_plan(one: History, other: History) {
+  require history.same_plant(one, other)
+  require every fact: Fact { one.knows(fact) == other.knows(fact) }
+  claim merge(one).queue == merge(other).queue
+  claim merge(one).verdicts() == merge(other).verdicts()
+
+  history.same_facts_make_equal_histories(one, other)
+}
+
+// No edit is dropped in silence, or reported twice.
+pub proof fn each_edit_gets_one_verdict(known: History, change: Edit) {
+  claim if merge(known) returns merged and merged.verdicts() returns verdicts {
+    verdicts.map(verdict => verdict.change).count_of(change)
+      == if known.has_edit(change) { 1 } else { 0 }
+  }
+
+  if merge(known) returns merged { prove edits_of(merged.entries).all_distinct(each => each) }
+}
+
+// Each reason is true of the queue, or else names only newer edits that aren't dropped. This leaves
+// out the requests that the mill has closed, whose reasons were true of its queue at the time.
+pub proof fn reasons_are_true(known: History, merged: Plan, verdicts: List<Verdict>, at: Size) {
+  require merged == merge(known), verdicts == merged.verdicts()
+  require at < verdicts.size and not was_closed(known, verdicts[at].change.id)
+  claim explains(
+    merged.queue,
+    merged.started_count,
+    verdicts[at].change.request,
+    verdicts[at].outcome,
+  ) or blames_newer_winners(verdicts, verdicts[at])
+
+  spec last = verdicts.size - 1
+  prove every i, entry in merged.entries {
+    verdicts[last - i].change == entry.change and merged.is_fair(i, verdicts[last - i].outcome)
+  }
+}
+
+spec fn blames_newer_winners(verdicts: [Verdict], loser: Verdict) -> Bool {
+  loser.outcome is :dropped(:overruled(rivals)) and every id in rivals {
+    any winner in verdicts {
+      winner.change.id == id
+        and winner.change.outranks(loser.change)
+        and winner.outcome is not :dropped(_)
+    }
+  }
+}
+
+spec fn Plan.is_fair(self, at: Int, outcome: Outcome) -> Bool {
+  entry = @entries.get(at) else return false
+  if not entry.has_lost { return outcome == entry.remainder.outcome }
+  outcome is :dropped(reason) and @is_why_lost(at, reason)
+}
+
+spec fn Plan.is_why_lost(self, at: Int, reason: Reason) -> Bool {
+  entry = @entries.get(at) else return false
+  match reason {
+    :overruled(rivals) => every id in rivals {
+      any i in 0..at {
+        @entries[i].change.id == id
+          and not @entries[i].has_lost
+          and @entries[i].remainder.rule is not none
+      }
+    }
+    else => entry.remainder.outcome == :salvaged(reason)
+  }
+}
+
+spec fn Plan.can_close(self, id: EditId, reason: Reason) -> Bool {
+  any at, entry in @entries {
+    entry.change.id == id and entry.has_lost and @is_why_lost(at, reason)
+  }
+}
+
+spec fn Entry.follows_from(self, progress: Progress) -> Bool {
+  progress.is_enough(@remainder, @change.request)
+    and (@is_closed or progress.accounts_for(@remainder.outcome, @change.request))
+}
+
+spec fn was_closed(known: History, id: EditId) -> Bool {
+  any start in known.starts {
+    any closing in start.closed { closing.0 == id }
+  }
+}
+
+// Each entry is true of any queue that fits the progress and obeys the kept rules.
+proof fn verdicts_hold(known: History, progress: Progress, entries: [Entry], queue: List<Slab>) {
+  require progress.fits(queue)
+  require every slab: Slab {
+    if slab < known.slab_count { queue.has(slab) or progress.canceled.has(slab) }
+  }
+
+  require every entry in entries {
+    known.has_edit(entry.change) and entry.follows_from(progress)
+  }
+
+  require every entry in entries {
+    if entry.kept_rule() is some(rule) { rule.is_obeyed_by(queue[progress.started.size..]) }
+  }
+
+  claim every entry in entries {
+    entry.is_closed
+      or explains(queue, progress.started.size, entry.change.request, entry.remainder.outcome)
+  }
+
+  claim every entry in entries {
+    entry.has_lost or bears_out(queue, entry.change.request, entry.remainder.outcome)
+  }
+
+  prove every entry in entries { entry.change.request.makes_sense(known.slab_count) }
+  prove every entry in entries { progress.has_the_rest(queue, entry.change.request.slabs()) }
+}

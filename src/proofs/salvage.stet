@@ -1,0 +1,91 @@
+// Why a gap in a batch's positions says whether the mill has split it.
+part of salvage
+
+spec fn Progress.divides(self, batch: [Slab], rolled: [Slab], waiting: [Slab]) -> Bool {
+  (every slab in rolled { batch.has(slab) and @started.has(slab) })
+    and (every slab in waiting { batch.has(slab) and @is_waiting(slab) })
+    and (every slab in batch {
+      if @started.has(slab) { rolled.has(slab) } else { waiting.has(slab) or @canceled.has(slab) }
+    })
+    and (if batch.all_distinct(slab => slab) { rolled.all_distinct(slab => slab) })
+}
+
+spec fn Progress.lays_out(self, rolled: [Slab], waiting: [Slab], positions: [Int]) -> Bool {
+  positions.size == rolled.size + waiting.size
+    and (every at, slab in rolled { @started.get(slab) == positions[at] })
+    and (every j in 0..rolled.size {
+      every i in 0..j { positions[i] <= positions[j] }
+    })
+    and every at in rolled.size..positions.size {
+      positions[at] == @started.size + at - rolled.size
+    }
+}
+
+// With no gap, the batch stays unbroken as long as its waiting slabs go next, or if none has
+// started, as long as they go together.
+proof fn unsplit_batch(
+  progress: Progress,
+  batch: [Slab],
+  rolled: [Slab],
+  waiting: List<Slab>,
+  positions: [Int],
+) {
+  require progress.divides(batch, rolled, waiting), progress.lays_out(rolled, waiting, positions)
+  require every at in 0..positions.size { positions[at] == positions[0] + at }
+
+  spec count = progress.started.size
+  claim every queue: List<Slab> {
+    if progress.fits(queue)
+        and (waiting.size == 0
+          or if rolled.size > 0 {
+            Rule.next(waiting).is_obeyed_by(queue[count..])
+          } else {
+            is_unbroken(queue[count..], waiting)
+          }) {
+      is_unbroken(queue, batch)
+    }
+  } by {
+    prove every at in count..queue.size { batch.has(queue[at]) == waiting.has(queue[at]) }
+    if rolled.size > 0 {
+      spec from = positions[0]
+      prove every at in from..from + rolled.size { queue.get(at) == rolled[at - from] }
+      prove every at in 0..count { batch.has(queue[at]) == (from <= at < from + rolled.size) }
+      prove waiting.size == 0 or (positions[rolled.size] == count and from + rolled.size == count)
+    }
+  }
+}
+
+// With a gap, the batch is broken however the waiting slabs are ordered.
+proof fn split_batch(
+  progress: Progress,
+  batch: [Slab],
+  rolled: [Slab],
+  waiting: [Slab],
+  positions: [Int],
+  split_at: Int,
+) {
+  require progress.divides(batch, rolled, waiting), progress.lays_out(rolled, waiting, positions)
+  require 0 < split_at < positions.size and positions[split_at] != positions[split_at - 1] + 1
+  claim every queue: List<Slab> {
+    if progress.fits(queue)
+        and progress.has_the_rest(queue, batch)
+        and batch.all_distinct(slab => slab) {
+      not is_unbroken(queue, batch)
+    }
+  } by {
+    prove split_at <= rolled.size
+    prove every i, slab in rolled { queue.get(positions[i]) == slab }
+    spec last = positions[split_at - 1]
+    prove last + 1 < positions[split_at] <= progress.started.size
+    prove not rolled.has(queue[last + 1])
+    spec later = if split_at < rolled.size { rolled[split_at] } else { waiting[0] }
+    a_gap_breaks_it(queue, batch, last, later)
+  }
+}
+
+proof fn a_gap_breaks_it(queue: [Slab], batch: [Slab], last: Int, later: Slab) {
+  require 0 <= last and last + 1 < queue.size
+  require batch.has(queue[last]), not batch.has(queue[last + 1])
+  require batch.has(later), queue.has(later), every at in 0..=last { queue[at] != later }
+  claim not is_unbroken(queue, batch)
+}
