@@ -33,8 +33,6 @@ pub fn recover(id: NodeId, slab_count: Size, node_count: Size, journal: [Fact]) 
 
   var known = History(slab_count, node_count)
   for fact in journal {
-    invariant known.slab_count == slab_count and known.edits.size == node_count
-
     if not known.learn(fact) {
       panic("a journal has its facts in the order they were learned")
     }

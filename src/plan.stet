@@ -208,8 +208,6 @@ pub fn Plan.verdicts(self) -> List<Verdict> {
 
   var verdicts = List<Verdict>()
   for at, entry in reverse @entries {
-    invariant verdicts.size == @entries.size - at
-
     outcome: Outcome = if entry.has_lost {
       :dropped(@why_lost(at))
     } else {

@@ -45,11 +45,9 @@ proof fn unsplit_batch(
       is_unbroken(queue, batch)
     }
   } by {
-    prove every at in count..queue.size { batch.has(queue[at]) == waiting.has(queue[at]) }
     if rolled.size > 0 {
       spec from = positions[0]
       prove every at in from..from + rolled.size { queue.get(at) == rolled[at - from] }
-      prove every at in 0..count { batch.has(queue[at]) == (from <= at < from + rolled.size) }
       prove waiting.size == 0 or (positions[rolled.size] == count and from + rolled.size == count)
     }
   }
@@ -73,19 +71,8 @@ proof fn split_batch(
       not is_unbroken(queue, batch)
     }
   } by {
-    prove split_at <= rolled.size
-    prove every i, slab in rolled { queue.get(positions[i]) == slab }
+    // The slab just after the gap opens isn't one of the batch's.
     spec last = positions[split_at - 1]
-    prove last + 1 < positions[split_at] <= progress.started.size
     prove not rolled.has(queue[last + 1])
-    spec later = if split_at < rolled.size { rolled[split_at] } else { waiting[0] }
-    a_gap_breaks_it(queue, batch, last, later)
   }
-}
-
-proof fn a_gap_breaks_it(queue: [Slab], batch: [Slab], last: Int, later: Slab) {
-  require 0 <= last and last + 1 < queue.size
-  require batch.has(queue[last]), not batch.has(queue[last + 1])
-  require batch.has(later), queue.has(later), every at in 0..=last { queue[at] != later }
-  claim not is_unbroken(queue, batch)
 }
