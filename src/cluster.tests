@@ -129,3 +129,16 @@ test "a crash can tear a save, and the rest is fetched again" {
 
   expect saved == Set.of([0, 1, 2, 3])
 }
+
+test "a random crash lasts one to three ticks" {
+  var outages = Set<Int>()
+  for seed in 0..50 {
+    var cluster = Cluster(1, 1, Faults { crashes: 100 }, u64(seed))
+    cluster.tick()
+    cluster.faults = Faults {}
+    while cluster.running(0) is none { cluster.tick() }
+    outages.add(cluster.now - 1)
+  }
+
+  expect outages == Set.of([1, 2, 3])
+}

@@ -86,16 +86,18 @@ test "the report leaves out no slab, violation, edit or reason" (seed: u64) {
     expect rows[at] == "{at + 1}  {slab.name}  {slab.width} mm{mark}"
     previous = queued.get(at - 1) else continue
     change = slab.width - previous.width
+    pair = "{previous.name} to {slab.name}"
+    note = if at < mill.known.starts.size { " (both have started)" } else { "" }
     if change > 1 {
-      steep.push("{previous.name} to {slab.name} widens by {change} mm")
+      steep.push("{pair} widens by {change} mm, and the limit is 1{note}")
     }
 
     if change < -2 {
-      steep.push("{previous.name} to {slab.name} narrows by {-change} mm")
+      steep.push("{pair} narrows by {-change} mm, and the limit is 2{note}")
     }
   }
 
-  expect listed_under(text, "Width violations").map(line => Text(line.cut(',').0)) == steep
+  expect listed_under(text, "Width violations") == steep
 
   verdicts = merged.verdicts()
   expect text.count("\n  ann #") == verdicts.size
