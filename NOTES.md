@@ -7,6 +7,8 @@
   are reported, and they neither drop a request nor stop the mill.
 - **Does a batch have an order?** Here it doesn't: its slabs roll back to back, in any order.
 - **Can planners add slabs, or undo a cancellation?** The spec speaks of neither, so they can't.
+- **Which reason does a request get once the mill has rolled past it?** Here it keeps the mill's, even
+  if an edit that the mill hadn't heard of later overrules the rivals that it blames.
 
 ## Rules that must always hold
 1. Once a node knows that a slab has started, that slab stays where it is, whatever is edited and
@@ -21,7 +23,8 @@
 
 ## Other rules
 - "Put A before B" brings A forward, with whatever has to go with it, and doesn't send B back. Slabs
-  that are brought forward together keep their order if they can. A batch gathers where its earliest slab was.
+  that are brought forward together keep their order if they can. A batch gathers where its
+  earliest slab was.
 - A request that the mill happened to satisfy counts as kept, even if the mill hadn't heard of it.
 - A cancellation beats any ordering request, however new. A batch goes on without its canceled
   slabs, and is dropped if fewer than two are left.

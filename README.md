@@ -75,21 +75,55 @@ A shift of 200 slabs and 200 edits plays in a quarter of a second. Each start me
 of each take about 20 seconds, and 1,500 about a minute.
 
 ## What's proved
-These hold of every plan that a node works out. It isn't proved that working one out never panics.
-- A running node never forgets or changes a fact, and each slab that it has known to be started
-  keeps its place in the queue. That this survives a crash is only tested.
+These hold of every call that returns. It isn't proved that a node never panics. The proofs stop at
+the plan, so reading a scenario and printing the report are only tested.
+
+**The queue** (src/plan.stet, src/plant.stet)
+- Each slab that a node has ever known to be started keeps its place in that node's queue.
 - Every slab is in the queue exactly once, unless it has a cancel request and isn't known to have
   started, in which case it isn't there. Nothing else is in the queue.
-- The width check finds every change beyond the limits, with its true size, and no other.
+- The width check finds every change beyond the limits, once and with its true size, and no other.
+
+**The verdicts** (src/plan.stet, src/proofs/plan.stet, and their terms in src/meaning.stet)
+- Every edit that a node knows gets exactly one verdict, and a dropped one has a reason.
+- A request that's listed as kept is true of the whole queue, started slabs included. For a batch,
+  that's its uncanceled slabs. The proof covers cutting the request down, and the check that each
+  merge makes of what's left. The search for an order is checked on every call, and isn't proved.
+- A request that's called too late names a slab that has started, and the queue doesn't grant it. A
+  slab that's called canceled is one of the request's, and isn't in the queue. An overruled request
+  blames only newer edits that aren't dropped. This leaves out the requests that the mill dropped
+  and then rolled past, which keep the reason that it had then.
+
+**Agreement** (src/history.stet, src/cluster.stet)
+- No two edits in a history tie in rank, and a new edit outranks all that its author had heard of.
+- Nodes that know the same facts have the same queue and verdicts, in whatever order they heard them.
+- Whatever the simulated network does, no two nodes differ about what an edit asks, or about which
+  slab started at a position.
+- A node answers a peer with exactly the facts that it knows and the peer said it lacked.
+
+**Crashes** (src/node.stet, src/machine.stet)
+- What a node returns for saving is exactly what it learned, and a recovered node knows exactly
+  what's in its journal.
+- An edit is in its author's journal by the time that it's accepted. After any crashes, a node that's
+  running again has every edit and start that it ever had. The simulated disk can cut a save short
+  between two facts, but never damages one.
 
 ## What's checked at run time
+If one of these fails, the program panics.
 - Each merge checks that the waiting slabs obey what's left of every kept request.
+- Before a node takes in a fact, it checks that a request names real slabs and none twice, or that a
+  start is of a real slab that hasn't started. Recovery checks that the journal is in order.
 - Each run checks that all the nodes end with the same report.
 
 ## What's only tested
-- A request is only overruled if no order could satisfy it, and the reasons given are true. This is
-  compared with trying every order of a few slabs.
-- Under loss, repeats, delays, outages, crashes and half-finished saves, no accepted edit is lost,
-  started work stays put, and the nodes come to agree.
+- A request is only overruled if no order could satisfy it along with the newer ones, and the edits
+  that it blames are enough to rule it out, with none to spare. The rest of a split batch stays
+  together if it can. A request that the mill rolled past keeps its reason. These are compared with
+  trying every order of a few slabs, with three planners and a mill that each know only some edits.
+- Waiting slabs leave their original order only where a request makes them: no two neighbors could
+  be put back, and requests that the original order already satisfies move nothing. Unless batches
+  partly overlap, each slab in turn goes as early as it can.
+- Under loss, repeats, delays, outages, crashes and half-finished saves, every node can recover, and
+  they all come to hear everything.
 - Starting a slab doesn't reshuffle the others, or make a request that the mill knew of late.
 - Reading scenarios, and printing the queue, the violations and the reasons.
