@@ -51,6 +51,20 @@ test "a report with each kind of line" {
     """
 }
 
+// The mill has started A, B and C, and the batch's only gap is between B and D.
+test "a late batch names the slab that it was split after" {
+  expect report_after(3, [:together([0, 1, 3, 4])]).contains(
+    "(batch A B D E): the mill had already split the batch after starting B, but the rest stay"
+  )
+}
+
+// The mill has started A to D, so C is apart from both A and E.
+test "a batch that was split twice promises only what follows the last split" {
+  expect report_after(4, [:together([0, 2, 4, 5])]).contains(
+    "(batch A C E F): the mill had already split the batch after starting C, but the rest stay"
+  )
+}
+
 test "an empty section says so" {
   cancels = List.filled_by(6, slab => Request.cancel(slab))
   text = report_after(0, cancels + [:together([1, 2])])
