@@ -20,6 +20,13 @@ pub spec fn is_unbroken(queue: [Slab], batch: [Slab]) -> Bool {
   }
 }
 
+// The same, for the part of the queue that follows `slab`.
+pub spec fn is_unbroken_after(queue: [Slab], batch: [Slab], slab: Slab) -> Bool {
+  every at in 0..queue.size {
+    if queue[at] == slab { is_unbroken(queue[at + 1..], batch) }
+  }
+}
+
 // A batch is granted if those of its slabs that are in the queue are together.
 pub spec fn grants(queue: [Slab], request: Request) -> Bool {
   match request {
@@ -29,9 +36,14 @@ pub spec fn grants(queue: [Slab], request: Request) -> Bool {
   }
 }
 
-// If the outcome is listed under "Edits kept", the queue does what the request asks.
+// The queue does what the outcome promises: all that the request asks if it's listed under "Edits
+// kept", and for a late batch, that the rest stay together after the slab that it names.
 pub spec fn bears_out(queue: [Slab], request: Request, outcome: Outcome) -> Bool {
-  if outcome is :kept | :salvaged(:canceled(_)) { grants(queue, request) }
+  match outcome {
+    :kept | :salvaged(:canceled(_)) => grants(queue, request)
+    :salvaged(:too_late(slab)) => is_unbroken_after(queue, request.slabs(), slab)
+    else => true
+  }
 }
 
 // The outcome's reason is true, and it only has none if the request lost no slab to a cancellation.
@@ -49,10 +61,23 @@ pub spec fn explains(
 
 pub spec fn is_true(queue: [Slab], started_count: Int, request: Request, reason: Reason) -> Bool {
   match reason {
-    :too_late(slab) => request.slabs().has(slab)
-      and not grants(queue, request)
-      and any at in 0..started_count { queue.get(at) == slab }
+    :too_late(slab) => not grants(queue, request) and any at in 0..started_count {
+      queue.get(at) == slab and is_spoiled_at(queue, started_count, request, at)
+    }
     :canceled(slab) => request.slabs().has(slab) and not queue.has(slab)
     :overruled(_) => false  // That takes other edits to show, and not just a queue.
+  }
+}
+
+// The started slab at `at` is the one to blame: it was to be canceled or to wait for another, or
+// it's in the batch, and the mill went on to one that isn't.
+pub spec fn is_spoiled_at(queue: [Slab], started_count: Int, request: Request, at: Int) -> Bool {
+  slab = queue.get(at) else return false
+  match request {
+    :before(_, late) | :cancel(late) => slab == late
+    :together(batch) => batch.has(slab)
+      and at + 1 < started_count
+      and queue.get(at + 1) is some(next)
+      and not batch.has(next)
   }
 }
