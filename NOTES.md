@@ -29,7 +29,8 @@
 - A cancellation beats any ordering request, however new. A batch goes on without its canceled
   slabs, and is dropped if fewer than two are left.
 - Once a slab of a kept batch starts, the rest go next. If the mill split the batch before hearing
-  of it, it's reported as late, and the part after the last split stays together if it can.
+  of it, it's reported as late, with the slab just before the last split. The part after that stays
+  together if it can.
 - An overruled request comes back if its rivals are dropped in time. Once the mill has rolled past
   it, it stays overruled, for the reason that the mill had then, and isn't called late. But a batch
   is kept after all if the slabs that the mill left behind are canceled, and the rest were together.

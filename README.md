@@ -89,10 +89,13 @@ the plan, so reading a scenario and printing the report are only tested.
 - A request that's listed as kept is true of the whole queue, started slabs included. For a batch,
   that's its uncanceled slabs. The proof covers cutting the request down, and the check that each
   merge makes of what's left. The search for an order is checked on every call, and isn't proved.
-- A request that's called too late names a slab that has started, and the queue doesn't grant it. A
-  slab that's called canceled is one of the request's, and isn't in the queue. An overruled request
-  blames only newer edits that aren't dropped. This leaves out the requests that the mill dropped
-  and then rolled past, which keep the reason that it had then.
+- A request that's called too late isn't granted by the queue, and names the started slab that's in
+  its way. For a batch, that's a slab after which the mill split it, and if "the rest stay together",
+  then all of the batch that follows that slab is back to back.
+- A slab that's called canceled is one of the request's, and isn't in the queue. An overruled request
+  blames only newer edits that are kept, or late batches whose rest stays together.
+- Those two points leave out the requests that the mill dropped and then rolled past, which keep the
+  reason that it had then.
 
 **Agreement** (src/history.stet, src/cluster.stet)
 - No two edits in a history tie in rank, and a new edit outranks all that its author had heard of.

@@ -62,7 +62,7 @@ pub spec fn Edit.outranks(self, other: Edit) -> Bool {
 
 // Why a request isn't carried out in full.
 pub type Reason =
-  | too_late(Slab)  // The mill started this slab before it heard of the request.
+  | too_late(Slab)  // The mill had already started this slab, or last split the batch after it.
   | canceled(Slab)
   | overruled(List<EditId>)  // It contradicts these newer edits, taken together.
 

@@ -200,7 +200,7 @@ fn in_order(waiting: [Slab], rules: [Rule]) -> List<Slab> {
 pub fn Plan.verdicts(self) -> List<Verdict> {
   claim result.map(verdict => verdict.change) == edits_of(@entries).reversed()
 
-  // A request that's reported as kept is true of the whole queue, started slabs and all.
+  // Whatever is reported as kept, in full or in part, is true of the whole queue.
   claim every verdict in result { bears_out(@queue, verdict.change.request, verdict.outcome) }
 
   // Only a loser's outcome is changed, and it's dropped with the reason that it lost.

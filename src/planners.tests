@@ -146,9 +146,9 @@ fn View.best_case(self, request: Request) -> BestCase {
       BestCase { outcome: :dropped(:too_late(second)) }
     }
     :together(batch) => if not @allows([request]) {
-      first =
-        @started.first_where(slab => batch.has(slab)) else panic("only a start splits a batch")
-      part_of_batch(after_last_split(batch, @started, @queue), :too_late(first))
+      rest = after_last_split(batch, @started, @queue)
+      cut_off = @started.filter(slab => batch.has(slab) and not rest.has(slab))
+      part_of_batch(rest, :too_late(cut_off.last() else panic("only a start splits a batch")))
     } else if @first_canceled(batch) is some(gone) {
       part_of_batch(batch.filter(slab => @queue.has(slab)), :canceled(gone))
     } else {

@@ -2,7 +2,7 @@
 part proofs/salvage
 
 import ./facts { Reason, Request }
-import ./meaning { bears_out, explains, is_unbroken }
+import ./meaning { bears_out, explains, is_spoiled_at, is_unbroken, is_unbroken_after }
 import ./order { Rule }
 import ./plant { Slab }
 
@@ -115,10 +115,11 @@ fn Progress.remainder_of_batch(self, batch: List<Slab>) -> Remainder {
     unsplit_batch(self, batch, rolled, waiting, positions)
   } else {
     split_batch(self, batch, rolled, waiting, positions, split_at)
+    rest_of_split_batch(self, batch, rolled, waiting, positions, split_at)
   }
 
   shortfall: Reason? = if split_at > 0 {
-    :too_late(rolled[0])
+    :too_late(rolled[split_at - 1])
   } else {
     batch.first_where(slab => @canceled.has(slab)).map(slab => Reason.canceled(slab))
   }

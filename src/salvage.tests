@@ -27,6 +27,6 @@ test left_of {
   :together([1, 2, 3]), [1, 0], []       => (:salvaged(:too_late(1)), :together([2, 3]))
   :together([1, 2, 3]), [1, 0, 3], []    => (:salvaged(:too_late(1)), :next([2]))
   :together([1, 2, 3]), [1, 0, 3, 2], [] => (:salvaged(:too_late(1)), none)
-  :together([1, 2, 3]), [2, 1, 0], []    => (:dropped(:too_late(2)), none)
+  :together([1, 2, 3]), [2, 1, 0], []    => (:dropped(:too_late(1)), none)
   :together([1, 2, 3]), [1, 0], [2]      => (:dropped(:too_late(1)), none)
 }

@@ -53,10 +53,11 @@ proof fn unsplit_batch(
   }
 }
 
-// With a gap, the batch is broken however the waiting slabs are ordered.
+// With a gap, the batch is broken however the waiting slabs are ordered, and the slab before
+// the gap is to blame.
 proof fn split_batch(
   progress: Progress,
-  batch: [Slab],
+  batch: List<Slab>,
   rolled: [Slab],
   waiting: [Slab],
   positions: [Int],
@@ -64,15 +65,57 @@ proof fn split_batch(
 ) {
   require progress.divides(batch, rolled, waiting), progress.lays_out(rolled, waiting, positions)
   require 0 < split_at < positions.size and positions[split_at] != positions[split_at - 1] + 1
+
+  spec last = positions[split_at - 1]
+  claim split_at <= rolled.size
   claim every queue: List<Slab> {
     if progress.fits(queue)
         and progress.has_the_rest(queue, batch)
         and batch.all_distinct(slab => slab) {
       not is_unbroken(queue, batch)
+        and queue.get(last) == rolled[split_at - 1]
+        and is_spoiled_at(queue, progress.started.size, :together(batch), last)
     }
   } by {
     // The slab just after the gap opens isn't one of the batch's.
-    spec last = positions[split_at - 1]
     prove not rolled.has(queue[last + 1])
+  }
+}
+
+// After the last gap, the batch is unbroken on the same terms as one that has no gap.
+proof fn rest_of_split_batch(
+  progress: Progress,
+  batch: [Slab],
+  rolled: [Slab],
+  waiting: List<Slab>,
+  positions: [Int],
+  split_at: Int,
+) {
+  require progress.divides(batch, rolled, waiting), progress.lays_out(rolled, waiting, positions)
+  require 0 < split_at < positions.size and split_at <= rolled.size
+  require every at in split_at..positions.size {
+    positions[at] == positions[split_at] + at - split_at
+  }
+
+  spec count = progress.started.size
+  claim every queue: List<Slab> {
+    if progress.fits(queue)
+        and (waiting.size == 0
+          or if split_at < rolled.size {
+            Rule.next(waiting).is_obeyed_by(queue[count..])
+          } else {
+            is_unbroken(queue[count..], waiting)
+          }) {
+      is_unbroken_after(queue, batch, rolled[split_at - 1])
+    }
+  } by {
+    spec last = positions[split_at - 1]
+    spec from = positions[split_at]
+    spec to = from + rolled.size - split_at
+    prove every at in 0..queue.size { (queue[at] == rolled[split_at - 1]) == (at == last) }
+    prove every at in from..to { queue.get(at) == rolled[split_at + at - from] }
+    prove every at in last + 1..count { batch.has(queue[at]) == (from <= at < to) }
+    prove waiting.size == 0 or (positions[rolled.size] == count and to == count)
+    prove is_unbroken(queue[last + 1..], batch)
   }
 }
