@@ -77,6 +77,26 @@ test "rules that are read off a long order can always be arranged" (seed: u64) {
   expect order.sorted() == first_slabs(30) and rules.all(rule => obeys(order, rule))
 }
 
+// If the work grew with the square of the chain's length, this would run out of time.
+test "a long chain of overlapping batches is arranged, in whatever order they come" (seed: u64) {
+  var rng = random.new(seed), hidden = first_slabs(4000), rules = List<Rule>()
+  rng.shuffle(edit hidden)
+  longest = rng.between(2, 6)
+  for from in 0..hidden.size - 1 {
+    rules.push(:together(hidden[from..].first_items(Size(rng.between(2, longest))).sorted()))
+  }
+
+  rng.shuffle(edit rules)
+  order = arrange(hidden.sorted(), rules) else panic("no order was found")
+  expect order.sorted() == hidden.sorted()
+  positions = Map.of_pairs(List.filled_by(order.size, at => (order[at], at)))
+  for rule in rules {
+    :together(batch) = rule else panic("every rule is a batch")
+    places = batch.map(slab => positions[slab]).sorted()
+    expect places.last() == places[0] + batch.size - 1
+  }
+}
+
 test "slabs that are brought forward together keep their order" {
   expect arrange(five, [:before(3, 0), :before(4, 0), :before(1, 4)]) == [1, 3, 4, 0, 2]
 }
