@@ -5,6 +5,7 @@
 // has to go back: it orders the blocks, and then solves each one separately.
 import graph { UnionFind }
 import ./meaning { is_unbroken, precedes }
+import ./overlaps
 import ./plant { Slab }
 
 // A rule names only slabs that are waiting, and none of them twice.
@@ -88,7 +89,7 @@ fn solve(take problem: Problem) -> List<Slab>? {
   blocks = if linked.size > 1 {
     try pull_forward(linked, problem.pairs)
   } else {
-    try orient(try line_up(problem.batches), problem.pairs)
+    try orient(try overlaps.line_up(problem.batches), problem.pairs)
   }
 
   var order = List<Slab>()
@@ -180,50 +181,4 @@ fn orient(take line: List<Block>, pairs: [Pair]) -> List<Block>? {
   if goes_forward(line, pairs) { return line }
   line.reverse()
   if goes_forward(line, pairs) { line } else { none }
-}
-
-// Cuts linked batches into a line of blocks, so that each batch is either a run of whole blocks or
-// inside one. Only this line and its reverse can work. Returns none if there's no such line.
-fn line_up(batches: [Batch]) -> List<Block>? {
-  // Starting with the largest means that no later batch can surround the whole line.
-  var line: List<Block> = [batches.max_by(batch => batch.size) else panic("there are no batches")]
-  var unplaced = batches.list()
-  loop {
-    // A batch that's inside one block, or off the line, may be reached once others are placed.
-    var deferred = List<Batch>()
-    for batch in unplaced {
-      numbers = block_numbers(line)
-      if batch.all(slab => numbers.get(slab) == numbers.get(batch[0])) {
-        deferred.push(batch)
-      } else {
-        outside = batch.filter(slab => not numbers.has(slab))
-        line = try (place(line, batch, outside) else place(line.reversed(), batch, outside))
-      }
-    }
-
-    if deferred.size == unplaced.size { return line }
-    unplaced = deferred
-  }
-}
-
-// Makes the batch a run of whole blocks, by splitting the blocks at its ends. Its slabs that are
-// `outside` the line go at the line's end. Returns none if something else is in the batch's way.
-fn place(line: [Block], batch: [Slab], outside: Block) -> List<Block>? {
-  members = Set.of(batch)
-  var blocks = line.list()
-  if not outside.is_empty() { blocks.push(outside) }
-  first = try blocks.find_where(block => block.any(slab => members.has(slab)))
-  last = try blocks.find_last_where(block => block.any(slab => members.has(slab)))
-  if not blocks[first + 1..last].all(block => block.all(slab => members.has(slab))) { return none }
-
-  blocks.replace_range(last, last + 1, split(blocks[last], members))
-  blocks.replace_range(first, first + 1, split(blocks[first], members).reversed())
-  blocks
-}
-
-// The block's members and then its other slabs, leaving out either if it's empty.
-fn split(block: Block, members: Set<Slab>) -> List<Block> {
-  [block.filter(slab => members.has(slab)), block.filter(slab => not members.has(slab))].filter(
-    part => not part.is_empty()
-  )
 }
