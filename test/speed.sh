@@ -20,3 +20,17 @@ roll() {
 awk 'BEGIN { for (i = 0; i < 799; i++) { a = i * 307 % 799; print "batch S" a, "S" a + 1 } }' |
   roll 800
 test "$(grep -c '^  ann #[0-9]* (batch S[0-9]* S[0-9]*)$' out)" -eq 799
+
+# Requests among nearby slabs, of which many are overruled.
+awk 'BEGIN {
+  srand(1)
+  for (i = 0; i < 1500; i++) {
+    a = int(rand() * 1490); b = a + 1 + int(rand() * 4); c = b + 1 + int(rand() * 4)
+    kind = rand()
+    if (kind < 0.35) print "put S" a, "before S" c
+    else if (kind < 0.7) print "put S" b, "before S" a
+    else print "batch S" a, "S" b, "S" c
+  }
+}' | roll 1500
+test "$(grep -c '^  ann #' out)" -eq 1500
+grep -q 'overruled by' out
