@@ -38,6 +38,20 @@ test "settling and blaming agree with trying every order" (seed: u64) {
   }
 }
 
+// If each loss cost a search of every kept rule, this would run out of time.
+test "requests about different slabs are settled as they would be alone" (seed: u64) {
+  var rng = random.new(seed), rules = List<Rule>(), expected = List<Bool>()
+  for group in 0..1500 {
+    slabs = first_slabs(4).map(slab => Slab(4 * group + slab))
+    alone =
+      List.filled_by(6, _ => random_rule(edit rng, slabs)).filter(rule => rule is not :next(_))
+    rules.extend(alone)
+    expected.extend(settle(alone))
+  }
+
+  expect settle(rules) == expected
+}
+
 fn can_obey(orders: [List<Slab>], rules: [Rule]) -> Bool {
   orders.any(candidate => rules.all(rule => obeys(candidate, rule)))
 }
