@@ -1,13 +1,19 @@
 // Settles contradictions in a list of rules, where each rule outranks those after it.
+import graph
 import ./order { Rule }
 import ./plant { Slab }
 
 // For each rule, whether it's kept. A rule is kept if some order obeys both it and all the rules
 // that were kept before it.
 pub fn settle(rules: [Rule]) -> List<Bool> {
-  var kept = List<Rule>(), verdicts = List<Bool>()
-  admit(rules, edit kept, edit verdicts)
-  verdicts
+  var is_kept = List.filled(rules.size, true)
+  for tangle in tangles(rules) {
+    var kept = List<Rule>(), verdicts = List<Bool>()
+    admit(tangle.map(at => rules[at]), edit kept, edit verdicts)
+    for i, at in tangle { is_kept[at] = verdicts[i] }
+  }
+
+  is_kept
 }
 
 // Most rules contradict nothing, so this tries many at once, and only halves a run that fails.
@@ -27,6 +33,13 @@ fn admit(candidates: [Rule], edit kept: List<Rule>, edit verdicts: List<Bool>) {
 // The positions of the rules in `kept` that `loser` lost to, in ascending order. Together they rule
 // it out, and without any one of them the others don't.
 pub fn rivals(loser: Rule, kept: [Rule]) -> List<Int> {
+  tangle = tangles(kept + [loser]).first_where(each => each.has(kept.size))
+    else panic("a loser is in a tangle")
+  suspects = tangle[..tangle.size - 1]
+  rivals_among(loser, suspects.map(at => kept[at])).map(i => suspects[i])
+}
+
+fn rivals_among(loser: Rule, kept: [Rule]) -> List<Int> {
   var found: List<Rule> = [loser], positions = List<Int>(), end = kept.size
   while is_possible(found) {
     // The shortest start of `kept` that completes the contradiction ends with a rule that it needs.
@@ -40,8 +53,54 @@ pub fn rivals(loser: Rule, kept: [Rule]) -> List<Int> {
   positions.reversed()
 }
 
+// A slab that no rule names can always go last.
 fn is_possible(rules: [Rule]) -> Bool {
-  // A slab that no rule names can always go last.
+  order.arrange(named_slabs(rules).into_list().sorted(), rules) is not none
+}
+
+// Groups the rules that could contradict each other, and gives their positions in ascending order.
+// Rules can only do that within a knot, so one that leads from one knot to another is left out.
+fn tangles(rules: [Rule]) -> List<List<Int>> {
+  knot_of = knots(rules)
+  var groups = Map<Int, List<Int>>()
+  for at, rule in rules {
+    knot = match rule {
+      :before(first, second) if knot_of[first] != knot_of[second] => continue
+      :before(first, _) => knot_of[first]
+      :together(batch) | :next(batch) => knot_of[batch[0]]
+    }
+
+    groups.get_or_insert(knot, []).push(at)
+  }
+
+  groups.values()
+}
+
+// Numbers each slab's knot: the slabs that it holds back and is held back by, directly or not.
+// Whole knots can always be put in order, since no cycle runs through two of them.
+fn knots(rules: [Rule]) -> Map<Slab, Int> {
+  slabs = named_slabs(rules).into_list()
+  var holds_back = List<(Slab, Slab)>()
+  for rule in rules {
+    match rule {
+      :before(first, second) => holds_back.push((first, second))
+      :together(batch) | :next(batch) => for slab in batch {
+        holds_back.extend([(batch[0], slab), (slab, batch[0])])
+      }
+    }
+
+    if rule is :next(batch) { holds_back.extend(slabs.map(slab => (batch[0], slab))) }
+  }
+
+  var knot_of = Map<Slab, Int>()
+  for knot, members in graph.strongly_connected_components(slabs, holds_back) {
+    for slab in members { knot_of[slab] = knot }
+  }
+
+  knot_of
+}
+
+fn named_slabs(rules: [Rule]) -> Set<Slab> {
   var named = Set<Slab>()
   for rule in rules {
     match rule {
@@ -50,5 +109,5 @@ fn is_possible(rules: [Rule]) -> Bool {
     }
   }
 
-  order.arrange(named.into_list().sorted(), rules) is not none
+  named
 }
