@@ -110,7 +110,9 @@ proof fn verdicts_hold(known: History, progress: Progress, entries: [Entry], que
     entry.has_lost or bears_out(queue, entry.change.request, entry.remainder.outcome)
   }
 
-  // A request names only real slabs, so each of them is queued or canceled.
+  // A request names only real slabs.
   prove every entry in entries { entry.change.request.makes_sense(known.slab_count) }
+
+  // So each of them is queued or canceled.
   prove every entry in entries { progress.has_the_rest(queue, entry.change.request.slabs()) }
 }

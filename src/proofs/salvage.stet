@@ -109,6 +109,7 @@ proof fn rest_of_split_batch(
       is_unbroken_after(queue, batch, rolled[split_at - 1])
     }
   } by {
+    // Of the slabs started after `last`, the batch has just those from `from` up to `to`.
     spec last = positions[split_at - 1]
     spec from = positions[split_at]
     spec to = from + rolled.size - split_at
@@ -116,6 +117,5 @@ proof fn rest_of_split_batch(
     prove every at in from..to { queue.get(at) == rolled[split_at + at - from] }
     prove every at in last + 1..count { batch.has(queue[at]) == (from <= at < to) }
     prove waiting.size == 0 or (positions[rolled.size] == count and to == count)
-    prove is_unbroken(queue[last + 1..], batch)
   }
 }
