@@ -8,7 +8,14 @@
 - **Does a batch have an order?** Here it doesn't: its slabs roll back to back, in any order.
 - **Can planners add slabs, or undo a cancellation?** The spec speaks of neither, so they can't.
 - **Which reason does a request get once the mill has rolled past it?** Here it keeps the mill's, even
-  if an edit that the mill hadn't heard of later overrules the rivals that it blames.
+  if an edit that the mill hadn't heard of later overrules or cancels the rivals that it blames. So a
+  report can say "overruled by" an edit that it also lists as dropped. It could be called late instead.
+- **Should what's left of a late batch overrule an older request that came in time?** Here it does, as
+  the newer of the two. With A and then X started, `batch A B C` is late, but B and C stay together, so
+  an earlier `put B before Y` is dropped if `put Y before C` is kept. It could rank last instead.
+- **Should a planner's many offline edits beat another's later one?** Nodes share no clock, so here
+  ann's third edit beats bob's first if neither had heard of the other's, even if his came hours later.
+- **How long can a shift be?** The spec gives no size. README.md says where runs get slow.
 
 ## Rules that must always hold
 1. Once a node knows that a slab has started, that slab stays where it is, whatever is edited and
@@ -17,7 +24,7 @@
 3. Nodes that have heard the same things show the same queue and the same dropped requests, and
    once the network works again, they all hear everything.
 4. Every request is either carried out or reported with its reason. None is dropped if it could be
-   carried out along with the newer ones that were kept.
+   carried out along with the newer ones that were kept, in full or in part.
 5. An edit that a node has accepted is never lost.
 6. Every width change beyond the plant's limits is reported, and no other is.
 

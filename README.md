@@ -64,15 +64,20 @@ worked out from the known facts alone (src/plan.stet):
 1. Started slabs come first, in the order they started, and canceled ones are left out.
 2. Each request is cut down to what can still be done (src/salvage.stet).
 3. From newest to oldest, a request is kept if any order satisfies it along with those kept so far.
-   One that's dropped names the newer requests that rule it out (src/conflicts.stet).
-4. The waiting slabs keep their original order, except where a request moves them (src/order.stet).
+   One that's dropped names the newer requests that rule it out, given what has started
+   (src/conflicts.stet).
+4. The waiting slabs keep their original order, except where a request moves them (src/order.stet,
+   src/overlaps.stet).
 
 "Newer" goes by a Lamport clock, so an edit beats any that its author had heard of. Between edits
 made in ignorance of each other, the one with the longer chain of edits behind it wins, and a tie
 goes to the mill, and then to the planner who was declared first.
 
-A shift of 200 slabs and 200 edits plays in a quarter of a second. Each start merges afresh, so 1,000
-of each take about 20 seconds, and 1,500 about a minute.
+Each start merges afresh. A shift of 200 slabs and 200 edits plays in under a second, and 1,000 of
+each take about three seconds if each request is about nearby slabs. It's much slower if hundreds of
+requests are all tangled together. 1,000 that pick their slabs from the whole queue take a minute,
+and ordering 400 slabs twice, in two unrelated ways, takes up to half a minute. For those, twice the
+size takes about eight times as long.
 
 ## What's proved
 These hold of every call that returns. It isn't proved that a node never panics. The proofs stop at
@@ -120,9 +125,11 @@ If one of these fails, the program panics.
 
 ## What's only tested
 - A request is only overruled if no order could satisfy it along with the newer ones, and the edits
-  that it blames are enough to rule it out, with none to spare. The rest of a split batch stays
-  together if it can. A request that the mill rolled past keeps its reason. These are compared with
-  trying every order of a few slabs, with three planners and a mill that each know only some edits.
+  that it blames are enough to rule it out, with none to spare. A batch that has lost slabs to a
+  cancellation or a split isn't given up while the rest could stay together. A request that the mill
+  rolled past keeps its reason. These are compared with trying every order of a few slabs, with three
+  planners and a mill that each know only some edits.
+- The mill starts the first waiting slab of its queue, whenever there is one.
 - Waiting slabs leave their original order only where a request makes them: no two neighbors could
   be put back, and requests that the original order already satisfies move nothing. Unless batches
   partly overlap, each slab in turn goes as early as it can.
