@@ -1,21 +1,34 @@
 # Notes
 
 ## Open questions about the spec
-- **Which of two contradictory requests wins?** The spec only asks that it's the same everywhere.
-  Here the newer one does, so a planner can change their mind by asking again.
-- **Should a width violation block an edit?** The spec says to check and to print. So violations
-  are reported, and they neither drop a request nor stop the mill.
-- **Does a batch have an order?** Here it doesn't: its slabs roll back to back, in any order.
-- **Can planners add slabs, or undo a cancellation?** The spec speaks of neither, so they can't.
-- **Which reason does a request get once the mill has rolled past it?** Here it keeps the mill's, even
-  if an edit that the mill hadn't heard of later overrules or cancels the rivals that it blames. So a
-  report can say "overruled by" an edit that it also lists as dropped. It could be called late instead.
-- **Should what's left of a late batch overrule an older request that came in time?** Here it does, as
-  the newer of the two. With A and then X started, `batch A B C` is late, but B and C stay together, so
-  an earlier `put B before Y` is dropped if `put Y before C` is kept. It could rank last instead.
-- **Should a planner's many offline edits beat another's later one?** Nodes share no clock, so here
-  ann's third edit beats bob's first if neither had heard of the other's, even if his came hours later.
-- **How long can a shift be?** The spec gives no size. README.md says where runs get slow.
+- **Which requests go when no single one would end a violation?** The ticket says "as many as it
+  takes". Here they're dropped oldest first until it ends, and then those that made no difference
+  come back.
+- **If only one of two needlessly dropped requests can come back, which does?** Here the newer is
+  tried first.
+- **Has a violation ended if it stays, but is no longer avoidable?** That can happen when a drop lets
+  a forced request come back. Here it hasn't, so a request whose removal really ends it goes first.
+- **When has the mill rolled a dropped request "as asked"?** Here it's as soon as the starts leave no
+  other way: for `put A before B` when A starts ahead of B, and for a batch when its last slab starts.
+- **Should a start be able to make a violation avoidable?** By the ticket's definition it can. If X to
+  Y is too steep in the original queue, and a request brings both forward, it's unavoidable until X
+  starts. Then Y is no longer next without the request, so that's dropped, even if the change from X
+  to the slab that follows instead is steeper.
+
+## Settled by the owner
+- Of two contradictory requests, the newer wins, so a planner can change their mind by asking again.
+- Width violations are reported, and never stop the mill. They only drop requests with `enforce`.
+- A batch has no order: its slabs roll back to back, in any order.
+- Planners can't add slabs, or undo a cancellation.
+- A request that the mill has rolled past keeps the mill's reason, even if an edit that the mill
+  hadn't heard of later overrules or cancels the rivals that it blames. So a report can say
+  "overruled by" an edit that it also lists as dropped.
+- What's left of a late batch can overrule an older request that came in time. With A and then X
+  started, `batch A B C` is late, but B and C stay together, so an earlier `put B before Y` is dropped
+  if `put Y before C` is kept.
+- Nodes share no clock, so ann's third edit beats bob's first if neither had heard of the other's,
+  even if his came hours later.
+- A shift of 1,000 slabs is long enough, and heavily tangled requests may be slow.
 
 ## Rules that must always hold
 1. Once a node knows that a slab has started, that slab stays where it is, whatever is edited and
@@ -24,9 +37,13 @@
 3. Nodes that have heard the same things show the same queue and the same dropped requests, and
    once the network works again, they all hear everything.
 4. Every request is either carried out or reported with its reason. None is dropped if it could be
-   carried out along with the newer ones that were kept, in full or in part.
+   carried out along with the newer ones that were kept, in full or in part, except that with
+   `enforce` it can be dropped for width.
 5. An edit that a node has accepted is never lost.
 6. Every width change beyond the plant's limits is reported, and no other is.
+7. With `enforce`, no node's queue ever has an avoidable violation, so the mill never rolls one.
+8. If the mill's queue has no violation ahead, and the mill learns of no new edit, it rolls exactly
+   that queue.
 
 ## Other rules
 - "Put A before B" brings A forward, with whatever has to go with it, and doesn't send B back. Slabs
@@ -35,12 +52,33 @@
 - A request that the mill happened to satisfy counts as kept, even if the mill hadn't heard of it.
 - A cancellation beats any ordering request, however new. A batch goes on without its canceled
   slabs, and is dropped if fewer than two are left.
-- Once a slab of a kept batch starts, the rest go next. If the mill split the batch before hearing
-  of it, it's reported as late, with the slab just before the last split. The part after that stays
-  together if it can.
+- Once a slab of a kept batch starts, the rest go next, unless it's then dropped for width. If the
+  mill split the batch before hearing of it, it's reported as late, with the slab just before the last
+  split. The part after that stays together if it can.
 - An overruled request comes back if its rivals are dropped in time. Once the mill has rolled past
   it, it stays overruled, for the reason that the mill had then, and isn't called late. But a batch
   is kept after all if the slabs that the mill left behind are canceled, and the rest were together.
 - A node that's down refuses edits and starts. The run says so and goes on, and doesn't retry them.
 - A random crash lasts one to three ticks, and a scripted one lasts until `restart`.
 - Width changes between slabs that have both started are reported too, and marked as such.
+- A forced request ranks as usual, and can be late or overruled. The report shows `force` wherever it
+  quotes one. Only `put` and `batch` can be forced, with or without `enforce`.
+
+With `enforce`:
+- A violation is *avoidable* if its second slab hasn't started, and the same two slabs wouldn't be
+  neighbors, in that order, in the queue given by just the starts, the cancellations and the kept
+  forced requests. The rest of a late forced batch counts as kept if it stays together.
+- A merge with no avoidable violation stands, even where requests are only safe together. Otherwise,
+  until none is left, take the first. Of the kept, unforced requests whose removal alone would end it,
+  drop the one that leaves the fewest violations ahead of the mill, and on a tie the oldest. If no one
+  request would do, drop as many as it takes.
+- Cancellations and forced requests are never dropped for width.
+- A request that's dropped for width overrules nothing, so what it had overruled can come back.
+- Nothing stays dropped needlessly: bringing back any one such request would give an avoidable
+  violation, and the first of those is its reason. A late batch whose rest is dropped for width is
+  still listed as late, without "but the rest stay together".
+- A request that's dropped for width comes back if other edits make it safe, until the mill starts
+  any slab. What the mill then has dropped for width stays dropped, with the reason that it had then,
+  on every node that hears of the start. It only counts as kept if the mill rolls it as asked anyway.
+  The planner may ask again.
+- A shift of 200 slabs and 200 edits plays within a few seconds.
