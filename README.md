@@ -47,6 +47,7 @@ named `mill`, which can make edits too.
 | `planner ann` | A planner's node |
 | `ann: put S3 before S2` | Roll S3 at some time before S2 |
 | `ann: batch S4 S5 S6` | Roll these back to back, in any order |
+| `ann: force put S3 before S2`, `ann: force batch S4 S5` | The same, but never dropped for width |
 | `ann: cancel S5` | Take S5 out of the queue for good |
 | `mill: start`, `mill: start 3` | The mill starts the next slabs of its own queue |
 | `wait`, `wait 5` | Ticks pass. Messages and random crashes only happen in ticks |

@@ -74,12 +74,14 @@ pub fn Cluster.new(slab_count: Size, node_count: Size, faults: Faults, seed: u64
 // Returns none if the node is down.
 pub fn Cluster.running(self, id: NodeId) -> read Node? { @machines[id].running }
 
-pub fn Cluster.submit(edit self, id: NodeId, request: Request) {
+pub fn Cluster.submit(edit self, id: NodeId, request: Request, is_forced: Bool = false) {
   // A running node accepts any edit, and has saved it by the time that it says so.
   claim fails == ((old @machines)[id].running is none)
-  claim if succeeds { has_accepted((old @machines)[id], @machines[id], request) }
+  claim if succeeds {
+    has_accepted((old @machines)[id], @machines[id], request, is_forced)
+  }
 
-  @machines[id].submit(request)
+  @machines[id].submit(request, is_forced)
 }
 
 // Returns false if no slab is waiting.

@@ -48,7 +48,8 @@ fn are_distinct(slabs: [Slab]) -> Bool {
 pub data EditId { author: NodeId, number: Int }
 
 // `clock` is a Lamport clock: it's higher than that of every edit that the author had heard of.
-pub data Edit { id: EditId, clock: Int, request: Request }
+// A forced request is never dropped for width.
+pub data Edit { id: EditId, clock: Int, request: Request, is_forced: Bool = false }
 
 // Newer edits have higher ranks. A rank has the whole id in it, so no two edits have the same one.
 pub fn Edit.rank(self) -> (Int, Int, Int) { (@clock, -@id.author, @id.number) }

@@ -166,13 +166,14 @@ pub fn History.learn(edit self, fact: Fact) -> Bool {
 }
 
 // The edit that `author` would make next. It outranks every edit that's known here.
-pub fn History.next_edit(self, author: NodeId, request: Request) -> Edit {
-  claim result.request == request and result.id.author == author
+pub fn History.next_edit(self, author: NodeId, request: Request, is_forced: Bool = false) -> Edit {
+  claim result.request == request and result.is_forced == is_forced and result.id.author == author
   claim every heard: Edit {
     if @has_edit(heard) { result.outranks(heard) and result.id != heard.id }
   }
 
-  Edit { id: EditId { author, number: @edits[author].size + 1 }, clock: @latest_clock + 1, request }
+  id = EditId { author, number: @edits[author].size + 1 }
+  Edit { id, clock: @latest_clock + 1, request, is_forced }
 }
 
 pub fn History.newest_first(self) -> List<Edit> {

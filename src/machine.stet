@@ -51,20 +51,25 @@ pub fn Machine.new(id: NodeId, slab_count: Size, node_count: Size) -> Machine {
   Machine { id, slab_count, node_count, running: node.recover(id, slab_count, node_count, []) }
 }
 
-pub spec fn has_accepted(was: Machine, now: Machine, request: Request) -> Bool {
+pub spec fn has_accepted(was: Machine, now: Machine, request: Request, is_forced: Bool) -> Bool {
   now.journal.last() is some(:edited(made))
     and now.journal == was.journal + [Fact.edited(made)]
     and not was.journal.has(:edited(made))
     and made.id.author == now.id
     and made.request == request
+    and made.is_forced == is_forced
 }
 
-pub fn Machine.submit(edit self, request: Request) {
+pub fn Machine.submit(edit self, request: Request, is_forced: Bool) {
   claim fails == (old @running is none)
-  claim if succeeds { has_accepted(old self, self, request) } else { @journal == old @journal }
+  claim if succeeds {
+    has_accepted(old self, self, request, is_forced)
+  } else {
+    @journal == old @journal
+  }
 
   edit up = @running else fail NodeIsDown {}
-  @journal.push(up.submit(request))
+  @journal.push(up.submit(request, is_forced))
 }
 
 // Returns false if no slab is waiting.

@@ -67,16 +67,17 @@ spec fn begins_with(queue: [Slab], starts: [Start]) -> Bool {
 }
 
 // Any valid request is accepted. One that can't be carried out is reported by the plan.
-pub fn Node.submit(edit self, request: Request) -> Fact {
+pub fn Node.submit(edit self, request: Request, is_forced: Bool = false) -> Fact {
   claim has_learned(old @known, @known, [result])
   claim result is :edited(made)
     and made.request == request
+    and made.is_forced == is_forced
     and made.id.author == @id
     and every heard: Edit {
       if (old @known).has_edit(heard) { made.outranks(heard) }
     }
 
-  @originate(:edited(@known.next_edit(@id, request)))
+  @originate(:edited(@known.next_edit(@id, request, is_forced)))
 }
 
 // Starts the first waiting slab of the mill's own plan, if there is one.

@@ -1,6 +1,6 @@
 // Describes a plan for people: its queue, its width violations and what became of each edit.
 import unicode
-import ./facts { EditId, Reason, Request }
+import ./facts { Edit, EditId, Reason, Request }
 import ./plan { Plan, Verdict }
 import ./plant { Plant, Slab, Violation }
 import ./salvage { Outcome }
@@ -12,7 +12,7 @@ pub fn describe(site: Plant, node_names: [Text], merged: Plan) -> Text {
     node_names,
     merged,
     queued: Set.of(merged.queue),
-    requests: Map.of(verdicts, verdict => (verdict.change.id, verdict.change.request)),
+    edits: Map.of(verdicts, verdict => (verdict.change.id, verdict.change)),
   }
 
   violations = site.width_violations(merged.queue).map(found => writer.violation(found))
@@ -50,7 +50,7 @@ type Writer {
   node_names: [Text],
   merged: read Plan,
   queued: Set<Slab>,
-  requests: Map<EditId, Request>,
+  edits: Map<EditId, Edit>,
 }
 
 fn Writer.queue_lines(self) -> List<Text> {
@@ -102,13 +102,14 @@ fn Writer.reason(self, reason: Reason, request: Request) -> Text {
 }
 
 fn Writer.label(self, id: EditId) -> Text {
-  request = match @requests[id] {
+  request = match @edits[id].request {
     :before(first, second) => "put {@name(first)} before {@name(second)}"
     :together(batch) => "batch {@names(batch, " ")}"
     :cancel(slab) => "cancel {@name(slab)}"
   }
 
-  "{@node_names[id.author]} #{id.number} ({request})"
+  force = if @edits[id].is_forced { "force " } else { "" }
+  "{@node_names[id.author]} #{id.number} ({force}{request})"
 }
 
 fn Writer.name(self, slab: Slab) -> Str { @site.slabs[slab].name }

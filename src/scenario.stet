@@ -3,7 +3,7 @@ import ./facts { NodeId, Request }
 import ./plant { Limits, Plant, Slab, SlabDetails }
 
 pub type Action =
-  | submit(NodeId, Request)
+  | submit(NodeId, Request, is_forced: Bool)
   | start(count: Size)
   | wait(ticks: Size)
   | offline(NodeId)
@@ -100,12 +100,20 @@ fn Parser.action_of(self, id: NodeId, words: [Str]) -> Action {
     ["start", ..] if id != facts.mill => fail Invalid { message: "only the mill can start a slab" }
     ["start"] => :start(1)
     ["start", count] => :start(number(count, 1))
-    ["cancel", name] => :submit(id, :cancel(@slab(name)))
+    ["force", "put" | "batch", ..] => :submit(id, @request(words[1..]), true)
+    ["force", ..] => fail Invalid { message: "only `put` and `batch` can be forced" }
+    else => :submit(id, @request(words), false)
+  }
+}
+
+fn Parser.request(self, words: [Str]) -> Request {
+  match words {
+    ["cancel", name] => :cancel(@slab(name))
     ["put", first, "before", second] => {
       pair = @different_slabs([first, second])
-      :submit(id, :before(pair[0], pair[1]))
+      :before(pair[0], pair[1])
     }
-    ["batch", _, _, ..] => :submit(id, :together(@different_slabs(words[1..])))
+    ["batch", _, _, ..] => :together(@different_slabs(words[1..]))
     else => fail expected("`put A before B`, `batch A B ...`, `cancel A` or `start [COUNT]`")
   }
 }

@@ -23,7 +23,7 @@ pub fn run(script: Scenario, faults: Faults, seed: u64) -> Text {
 // Returns what the step prints, which is usually nothing.
 fn play(edit nodes: Cluster, script: Scenario, step: Step) -> Text {
   match step.action {
-    :submit(id, request) => nodes.submit(id, request) catch _ {
+    :submit(id, request, is_forced) => nodes.submit(id, request, is_forced) catch _ {
       return notice(step, "{script.node_names[id]} is down, so the edit wasn't accepted")
     }
     :start(count) => for done in 0..count {
