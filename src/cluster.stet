@@ -3,7 +3,7 @@ import random { Rng }
 import ./facts { EditId, Fact, NodeId, Request }
 import ./machine { Machine, carries_on, has_accepted }
 import ./node { Message, Node }
-import ./plant { Slab }
+import ./plant { Plant, Slab }
 
 pub type Percent = Int where 0 <= it <= 100
 pub type Ticks = Size
@@ -66,8 +66,8 @@ pub proof fn nodes_never_clash(cluster: Cluster, a: NodeId, b: NodeId, one: Fact
   claim not one.clashes_with(other)
 }
 
-pub fn Cluster.new(slab_count: Size, node_count: Size, faults: Faults, seed: u64) -> Cluster {
-  machines = List.filled_by(node_count, id => Machine(Size(id), slab_count, node_count))
+pub fn Cluster.new(site: Frozen<Plant>, node_count: Size, faults: Faults, seed: u64) -> Cluster {
+  machines = List.filled_by(node_count, id => Machine(Size(id), site, node_count))
   Cluster { machines, hosts: List.filled(node_count, Host {}), faults, rng: random.new(seed) }
 }
 

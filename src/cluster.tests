@@ -1,6 +1,6 @@
 import ./history { History }
 import ./machine { NodeIsDown }
-import ./models { first_slabs, grants, random_request }
+import ./models { first_slabs, grants, level_plant, random_request }
 import ./plan
 
 fn Cluster.known(self, id: NodeId) -> History {
@@ -10,7 +10,7 @@ fn Cluster.known(self, id: NodeId) -> History {
 fn Cluster.queue(self, id: NodeId) -> List<Slab> { plan.merge(@known(id)).queue }
 
 test "one tick spreads an edit to every node that's online" {
-  var cluster = Cluster(3, 3, Faults {}, 1)
+  var cluster = Cluster(level_plant(3), 3, Faults {}, 1)
   cluster.set_online(2, false)
   cluster.submit(1, :cancel(0))
   cluster.submit(2, :cancel(1))
@@ -22,7 +22,7 @@ test "one tick spreads an edit to every node that's online" {
 }
 
 test "nothing spreads while every message is lost" {
-  var cluster = Cluster(2, 2, Faults { loss: 100 }, 1)
+  var cluster = Cluster(level_plant(2), 2, Faults { loss: 100 }, 1)
   cluster.submit(1, :cancel(0))
   for _ in 0..5 { cluster.tick() }
   expect cluster.queue(0) == [0, 1] and cluster.counts == Counts { sent: 10, lost: 10 }
@@ -31,7 +31,7 @@ test "nothing spreads while every message is lost" {
 }
 
 test "a crashed node does nothing until it restarts, and then carries on" {
-  var cluster = Cluster(3, 2, Faults {}, 1)
+  var cluster = Cluster(level_plant(3), 2, Faults {}, 1)
   expect cluster.start_next()
   cluster.crash(0)
   cluster.tick()
@@ -46,7 +46,7 @@ const stormy = Faults { loss: 40, duplicates: 30, max_delay: 3, crashes: 15 }
 
 test "the rules hold on every node at every step, whatever fails" (seed: u64) {
   slabs = first_slabs(8)
-  var rng = random.stream(seed, 1), cluster = Cluster(slabs.size, 4, stormy, seed)
+  var rng = random.stream(seed, 1), cluster = Cluster(level_plant(slabs.size), 4, stormy, seed)
   var accepted = List.filled(4, List<Request>()), rolled = List<Slab>()
   var fixed = List.filled(4, List<Slab>())  // What each node has shown as started.
   for _ in 0..60 {
@@ -106,7 +106,7 @@ fn expect_sound(known: History, slabs: [Slab]) {
 }
 
 test "nodes come to agree even if the faults never stop" (seed: u64) {
-  var rng = random.stream(seed, 1), cluster = Cluster(8, 4, stormy, seed)
+  var rng = random.stream(seed, 1), cluster = Cluster(level_plant(8), 4, stormy, seed)
   for id in 0..4 { cluster.submit(id, random_request(edit rng, first_slabs(8))) }
   expect cluster.start_next()
   for _ in 0..100 { cluster.tick() }
@@ -119,7 +119,7 @@ test "nodes come to agree even if the faults never stop" (seed: u64) {
 test "a crash can tear a save, and the rest is fetched again" {
   var saved = Set<Int>()
   for seed in 0..50 {
-    var cluster = Cluster(3, 2, Faults { crashes: 100 }, u64(seed))
+    var cluster = Cluster(level_plant(3), 2, Faults { crashes: 100 }, u64(seed))
     for slab in 0..3 { cluster.submit(1, :cancel(slab)) }
     cluster.tick()
     saved.add(cluster.machines[0].journal.size)
@@ -133,7 +133,7 @@ test "a crash can tear a save, and the rest is fetched again" {
 test "a random crash lasts one to three ticks" {
   var outages = Set<Int>()
   for seed in 0..50 {
-    var cluster = Cluster(1, 1, Faults { crashes: 100 }, u64(seed))
+    var cluster = Cluster(level_plant(1), 1, Faults { crashes: 100 }, u64(seed))
     cluster.tick()
     cluster.faults = Faults {}
     while cluster.running(0) is none { cluster.tick() }

@@ -1,10 +1,10 @@
 // All the facts that one node knows. The order in which it heard them leaves no trace, so two nodes
 // that know the same facts have equal histories.
 import ./facts { Edit, EditId, Fact, NodeId, Request, Start }
-import ./plant { Slab }
+import ./plant { Plant, Slab }
 
 pub type History {
-  pub readonly slab_count: Size,
+  pub readonly site: Frozen<Plant>,  // It's the same on every node.
   pub readonly starts: List<Start>,
   pub readonly edits: List<List<Edit>>,  // Each author's edits, in the order they were made.
   latest_clock: Int = 0,
@@ -14,7 +14,7 @@ pub type History {
   claim is_numbered(@edits)
   // A request that makes no sense is never taken in, since it could stop every merge from then on.
   claim every made in @edits {
-    every change in made { change.request.makes_sense(@slab_count) }
+    every change in made { change.request.makes_sense(@site.slabs.size) }
   }
   // The latest clock is the highest of any edit's, or else 0.
   claim @latest_clock >= 0
@@ -25,7 +25,7 @@ pub type History {
     any change in made { change.clock == @latest_clock }
   }
   // No slab starts twice.
-  claim every start in @starts { start.slab < @slab_count }
+  claim every start in @starts { start.slab < @site.slabs.size }
   claim every i in 0..@starts.size {
     every j in 0..i { @starts[i].slab != @starts[j].slab }
   }
@@ -39,7 +39,7 @@ spec fn is_numbered(edits: [List<Edit>]) -> Bool {
 }
 
 pub spec fn keeps_all(was: History, now: History) -> Bool {
-  now.slab_count == was.slab_count
+  now.site == was.site
     and was.starts.is_prefix_of(now.starts)
     and now.edits.size == was.edits.size
     and every author in 0..was.edits.size { was.edits[author].is_prefix_of(now.edits[author]) }
@@ -59,7 +59,7 @@ pub spec fn History.has_edit(self, change: Edit) -> Bool {
 }
 
 pub spec fn same_plant(one: History, other: History) -> Bool {
-  one.slab_count == other.slab_count and one.edits.size == other.edits.size
+  one.site == other.site and one.edits.size == other.edits.size
 }
 
 // A history that knows all of another's facts has them in the same places.
@@ -99,8 +99,8 @@ pub spec fn Version.covers(self, fact: Fact) -> Bool {
   }
 }
 
-pub fn History.new(slab_count: Size, node_count: Size) -> History {
-  History { slab_count, starts: [], edits: List.filled(node_count, List<Edit>()) }
+pub fn History.new(take site: Frozen<Plant>, node_count: Size) -> History {
+  History { site, starts: [], edits: List.filled(node_count, List<Edit>()) }
 }
 
 pub fn History.version(self) -> Version {
@@ -145,7 +145,7 @@ pub fn History.learn(edit self, fact: Fact) -> Bool {
   match fact {
     :edited(made) => {
       if made.id.number != @edits[made.id.author].size + 1 { return false }
-      if not made.request.is_valid(@slab_count) {
+      if not made.request.is_valid(@site.slabs.size) {
         panic("a request names only the plant's slabs, and none twice")
       }
 
@@ -154,7 +154,7 @@ pub fn History.learn(edit self, fact: Fact) -> Bool {
     }
     :started(start) => {
       if start.position != @starts.size { return false }
-      if start.slab >= @slab_count or @starts.any(earlier => earlier.slab == start.slab) {
+      if start.slab >= @site.slabs.size or @starts.any(earlier => earlier.slab == start.slab) {
         panic("the mill only starts slabs that are waiting")
       }
 

@@ -1,3 +1,5 @@
+import ./models { level_plant }
+
 fn History.make(edit self, author: NodeId, request: Request) -> Edit {
   made = @next_edit(author, request)
   expect @learn(:edited(made))
@@ -9,7 +11,7 @@ fn History.catch_up(edit self, other: History) {
 }
 
 test "a fact that's repeated or out of turn is ignored" {
-  var ann = History(3, 2), other = History(3, 2)
+  var ann = History(level_plant(3), 2), other = History(level_plant(3), 2)
   first = ann.make(1, :cancel(0))
   second = ann.make(1, :cancel(1))
   expect not other.learn(:edited(second))
@@ -22,7 +24,7 @@ test "a fact that's repeated or out of turn is ignored" {
 }
 
 test "an edit outranks those its author had heard of, and a tie goes to the first node" {
-  var ann = History(3, 3), bob = History(3, 3)
+  var ann = History(level_plant(3), 3), bob = History(level_plant(3), 3)
   first = ann.make(1, :before(0, 1))
   tied = bob.make(2, :before(1, 0))
   bob.catch_up(ann)
@@ -31,13 +33,14 @@ test "an edit outranks those its author had heard of, and a tie goes to the firs
 }
 
 test "a peer is sent only what it lacks, with causes before their effects" {
-  var ann = History(3, 3), bob = History(3, 3)
+  var ann = History(level_plant(3), 3), bob = History(level_plant(3), 3)
   first = bob.make(2, :cancel(0))
   ann.catch_up(bob)
   start = Fact.started(Start { position: 0, slab: 2 })
   expect ann.learn(start)
   second = ann.make(1, :cancel(1))
-  expect ann.facts_since(History(3, 3).version()) == [:edited(first), :edited(second), start]
+  expect ann.facts_since(History(level_plant(3), 3).version())
+    == [:edited(first), :edited(second), start]
   expect ann.facts_since(bob.version()) == [:edited(second), start]
   expect bob.facts_since(ann.version()) == []
 }
@@ -46,7 +49,7 @@ type Peer = Int where 0 <= it <= 2
 type Step = make(Peer) | pull(Peer, Peer)
 
 test "histories end up equal, whatever route the facts took" (steps: List<Step>) {
-  var all = List.filled(3, History(2, 3))
+  var all = List.filled(3, History(level_plant(2), 3))
   for step in steps + [:pull(0, 1), :pull(0, 2), :pull(1, 0), :pull(2, 0)] {
     match step {
       :make(peer) => _ = all[peer].make(peer, :before(0, 1))

@@ -3,10 +3,11 @@ import random { Rng }
 import ./facts { Fact, NodeId, Request }
 import ./history { keeps_all }
 import ./node { Message, Node }
+import ./plant { Plant }
 
 pub type Machine {
   pub readonly id: NodeId,
-  slab_count: Size,
+  site: Frozen<Plant>,
   node_count: Size,
   pub readonly running: Node? = none,  // It's none while the machine is down.
   pub readonly journal: List<Fact> = [],
@@ -16,7 +17,7 @@ pub type Machine {
     every fact: Fact { up.known.knows(fact) == @journal.has(fact) }
   }
   claim if @running is some(up) {
-    up.id == @id and up.known.slab_count == @slab_count and up.known.edits.size == @node_count
+    up.id == @id and up.known.site == @site and up.known.edits.size == @node_count
   }
   // No number is used twice, even after a torn save.
   claim every one in @journal {
@@ -27,7 +28,7 @@ pub type Machine {
 
 pub spec fn carries_on(was: Machine, now: Machine) -> Bool {
   now.id == was.id
-    and now.slab_count == was.slab_count
+    and now.site == was.site
     and now.node_count == was.node_count
     and was.journal.is_prefix_of(now.journal)
 }
@@ -47,8 +48,8 @@ pub proof fn crashes_lose_nothing(was: Machine, now: Machine, earlier: Node, lat
 // What an edit or a start fails with on a node that has crashed.
 pub data NodeIsDown {}
 
-pub fn Machine.new(id: NodeId, slab_count: Size, node_count: Size) -> Machine {
-  Machine { id, slab_count, node_count, running: node.recover(id, slab_count, node_count, []) }
+pub fn Machine.new(id: NodeId, site: Frozen<Plant>, node_count: Size) -> Machine {
+  Machine { id, site, node_count, running: node.recover(id, site, node_count, []) }
 }
 
 pub spec fn has_accepted(was: Machine, now: Machine, request: Request, is_forced: Bool) -> Bool {
@@ -105,7 +106,5 @@ pub fn Machine.receive(edit self, message: Message, is_failing: Bool, edit rng: 
 pub fn Machine.crash(edit self) { @running = none }
 
 pub fn Machine.restart(edit self) {
-  if @running is none {
-    @running = node.recover(@id, @slab_count, @node_count, @journal)
-  }
+  if @running is none { @running = node.recover(@id, @site, @node_count, @journal) }
 }

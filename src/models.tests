@@ -2,9 +2,15 @@
 import random { Rng }
 import ./facts { Request }
 import ./order { Rule }
-import ./plant { Slab }
+import ./plant { Limits, Plant, Slab, SlabDetails }
 
 pub fn first_slabs(count: Size) -> List<Slab> { List.filled_by(count, slab => Size(slab)) }
+
+// Its slabs are all as wide as each other, so no order has a violation.
+pub fn level_plant(count: Size) -> Frozen<Plant> {
+  slabs = List.filled_by(count, slab => SlabDetails { name: "S{slab}", width: 1000 })
+  Frozen.of(Plant { slabs, limits: Limits { widen: 0, narrow: 0 } })
+}
 
 pub fn every_order(slabs: [Slab]) -> List<List<Slab>> {
   if slabs.is_empty() { return [[]] }

@@ -7,7 +7,7 @@
 import ./facts { Edit, Fact, NodeId, Request, Start }
 import ./history { History, Version, keeps_all }
 import ./plan { Plan }
-import ./plant { Slab }
+import ./plant { Plant, Slab }
 
 pub type Message = ask(Version) | tell(List<Fact>)
 
@@ -25,13 +25,13 @@ pub spec fn has_learned(was: History, now: History, saved: [Fact]) -> Bool {
 }
 
 // Starts a node from its journal, which is empty the first time.
-pub fn recover(id: NodeId, slab_count: Size, node_count: Size, journal: [Fact]) -> Node {
+pub fn recover(id: NodeId, site: Frozen<Plant>, node_count: Size, journal: [Fact]) -> Node {
   // It knows every fact in its journal, and no other.
   claim every fact: Fact { result.known.knows(fact) == journal.has(fact) }
   claim result.id == id
-  claim result.known.slab_count == slab_count and result.known.edits.size == node_count
+  claim result.known.site == site and result.known.edits.size == node_count
 
-  var known = History(slab_count, node_count)
+  var known = History(site, node_count)
   for fact in journal {
     if not known.learn(fact) {
       panic("a journal has its facts in the order they were learned")
@@ -44,11 +44,9 @@ pub fn recover(id: NodeId, slab_count: Size, node_count: Size, journal: [Fact]) 
 // A node that has saved all that it knows comes back from a crash exactly as it was.
 pub proof fn recovery_restores_the_node(was: Node, journal: [Fact]) {
   require every fact: Fact { was.known.knows(fact) == journal.has(fact) }
-  claim if recover(was.id, was.known.slab_count, was.known.edits.size, journal) returns now {
-    now == was
-  }
+  claim if recover(was.id, was.known.site, was.known.edits.size, journal) returns now { now == was }
 
-  if recover(was.id, was.known.slab_count, was.known.edits.size, journal) returns now {
+  if recover(was.id, was.known.site, was.known.edits.size, journal) returns now {
     history.same_facts_make_equal_histories(was.known, now.known)
   }
 }

@@ -1,3 +1,5 @@
+import ./models { level_plant }
+
 // Returns the facts that the asker has to save.
 fn pull(edit asker: Node, edit peer: Node) -> List<Fact> {
   answer = peer.receive(asker.question()).reply else return []
@@ -5,7 +7,7 @@ fn pull(edit asker: Node, edit peer: Node) -> List<Fact> {
 }
 
 test "a planner's offline edit gives way to what the mill has started" {
-  var mill = recover(0, 4, 2, []), ann = recover(1, 4, 2, [])
+  var mill = recover(0, level_plant(4), 2, []), ann = recover(1, level_plant(4), 2, [])
   _ = ann.submit(:before(3, 0))
   _ = ann.submit(:before(2, 1))
   expect ann.current_plan().queue == [3, 0, 2, 1]
@@ -17,14 +19,16 @@ test "a planner's offline edit gives way to what the mill has started" {
 }
 
 test "news travels through a third node" {
-  var mill = recover(0, 2, 3, []), ann = recover(1, 2, 3, []), bob = recover(2, 2, 3, [])
+  var mill = recover(0, level_plant(2), 3, [])
+  var ann = recover(1, level_plant(2), 3, [])
+  var bob = recover(2, level_plant(2), 3, [])
   fact = ann.submit(:cancel(0))
   expect pull(edit bob, edit ann) == [fact] and pull(edit mill, edit bob) == [fact]
   expect mill.current_plan().queue == [1]
 }
 
 test "a repeated answer saves nothing, and a node with no news stays silent" {
-  var mill = recover(0, 2, 2, []), ann = recover(1, 2, 2, [])
+  var mill = recover(0, level_plant(2), 2, []), ann = recover(1, level_plant(2), 2, [])
   answer = Message.tell([ann.submit(:cancel(0))])
   expect mill.receive(answer).to_save.size == 1
   expect mill.receive(answer) == Response {}
@@ -32,14 +36,14 @@ test "a repeated answer saves nothing, and a node with no news stays silent" {
 }
 
 test "a node is the same after recovering from its journal" {
-  var mill = recover(0, 3, 2, []), ann = recover(1, 3, 2, [])
+  var mill = recover(0, level_plant(3), 2, []), ann = recover(1, level_plant(3), 2, [])
   _ = mill.start_next()
   journal = [ann.submit(:cancel(1))].list() + pull(edit ann, edit mill)
-  expect recover(1, 3, 2, journal) == ann
+  expect recover(1, level_plant(3), 2, journal) == ann
 }
 
 test "the mill stops when nothing is waiting" {
-  var mill = recover(0, 2, 1, [])
+  var mill = recover(0, level_plant(2), 1, [])
   _ = mill.submit(:cancel(0))
   expect mill.start_next() is :started(start) and start.slab == 1
   expect mill.start_next() is none

@@ -57,7 +57,7 @@ pub fn merge(known: History) -> Plan {
 
   progress = progress_of(known)
   entries = judge(known, progress)
-  waiting = waiting_slabs(known.slab_count, progress)
+  waiting = waiting_slabs(known.site.slabs.size, progress)
   started = known.started()
   ordered = in_order(waiting, entries.filter_map(entry => entry.kept_rule()))
 
@@ -77,7 +77,7 @@ spec fn has_cancel_request(known: History, slab: Slab) -> Bool {
 }
 
 spec fn belongs_in_queue(known: History, slab: Slab) -> Bool {
-  slab < known.slab_count and (known.has_started(slab) or not has_cancel_request(known, slab))
+  slab < known.site.slabs.size and (known.has_started(slab) or not has_cancel_request(known, slab))
 }
 
 fn waiting_slabs(slab_count: Size, progress: Progress) -> List<Slab> {

@@ -1,6 +1,6 @@
 import random { Rng }
 import ./facts { Request }
-import ./models { after_last_split, every_order, first_slabs, grants, random_request }
+import ./models { after_last_split, every_order, first_slabs, grants, level_plant, random_request }
 
 fn ask(edit known: History, request: Request) -> EditId {
   change = known.next_edit(1, request)
@@ -17,7 +17,7 @@ fn outcomes(known: History) -> List<Outcome> {
 }
 
 test "edits are merged behind the started work" {
-  var known = History(5, 2)
+  var known = History(level_plant(5), 2)
   start_next(edit known)
   _ = ask(edit known, :before(4, 0))
   _ = ask(edit known, :cancel(0))
@@ -28,7 +28,7 @@ test "edits are merged behind the started work" {
 }
 
 test "an overruled request isn't called late once the mill rolls past it" {
-  var known = History(3, 2)
+  var known = History(level_plant(3), 2)
   _ = ask(edit known, :before(0, 1))
   newer = ask(edit known, :before(1, 0))
   for _ in 0..4 {
@@ -39,7 +39,7 @@ test "an overruled request isn't called late once the mill rolls past it" {
 }
 
 test "an overruled request comes back if its rival is dropped in time" {
-  var known = History(3, 2)
+  var known = History(level_plant(3), 2)
   _ = ask(edit known, :together([0, 2]))
   _ = ask(edit known, :before(0, 1))
   _ = ask(edit known, :before(1, 2))
@@ -48,10 +48,12 @@ test "an overruled request comes back if its rival is dropped in time" {
   expect outcomes(known)[0] == :kept
 }
 
-test "an empty queue has nothing to start" { expect merge(History(0, 1)).next_start() is none }
+test "an empty queue has nothing to start" {
+  expect merge(History(level_plant(0), 1)).next_start() is none
+}
 
 fn random_history(edit rng: Rng, slab_count: Size) -> History {
-  var known = History(slab_count, 2)
+  var known = History(level_plant(slab_count), 2)
   for _ in 0..rng.below(2 * slab_count) {
     if rng.chance(0.25) {
       start_next(edit known)

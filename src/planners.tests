@@ -3,7 +3,8 @@
 import random
 import ./facts { EditId, NodeId, Reason, Request, mill }
 import ./models {
-  after_last_split, every_order, first_slabs, grants, random_request, with_neighbors_put_back,
+  after_last_split, every_order, first_slabs, grants, level_plant, random_request,
+  with_neighbors_put_back,
 }
 import ./node { Node }
 import ./plant { Slab }
@@ -19,7 +20,12 @@ type Shift {
 data Passing { position: Int, outcome: Outcome }
 
 fn Shift.new(slab_count: Size, node_count: Size) -> Shift {
-  Shift { nodes: List.filled_by(node_count, id => node.recover(id, slab_count, node_count, [])) }
+  Shift {
+    nodes: List.filled_by(
+      node_count,
+      id => node.recover(id, level_plant(slab_count), node_count, []),
+    ),
+  }
 }
 
 fn Shift.submit(edit self, id: NodeId, request: Request) -> EditId {

@@ -1,5 +1,5 @@
 import random
-import ./models { first_slabs, random_request }
+import ./models { first_slabs, level_plant, random_request }
 import ./node
 import ./plant { Limits, SlabDetails }
 
@@ -7,7 +7,7 @@ import ./plant { Limits, SlabDetails }
 fn report_after(start_count: Int, requests: [Request]) -> Text {
   widths = [1000, 1100, 1090, 800, 790, 780]
   slabs = List.filled_by(6, at => SlabDetails { name: "ABCDEF"[at..at + 1], width: widths[at] })
-  var mill = node.recover(0, 6, 1, [])
+  var mill = node.recover(0, level_plant(6), 1, [])
   for _ in 0..start_count { _ = mill.start_next() }
   for request in requests { _ = mill.submit(request) }
   describe(Plant { slabs, limits: Limits { widen: 50, narrow: 200 } }, ["ann"], mill.current_plan())
@@ -81,7 +81,7 @@ fn listed_under(text: Str, title: Str) -> List<Text> {
 }
 
 test "the report leaves out no slab, violation, edit or reason" (seed: u64) {
-  var rng = random.new(seed), mill = node.recover(0, 7, 1, [])
+  var rng = random.new(seed), mill = node.recover(0, level_plant(7), 1, [])
   for _ in 0..rng.below(16) {
     if rng.chance(0.2) { _ = mill.start_next() }
     _ = mill.submit(random_request(edit rng, first_slabs(7)))

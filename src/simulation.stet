@@ -5,7 +5,7 @@ import ./report
 import ./scenario { Scenario, Step }
 
 pub fn run(script: Scenario, faults: Faults, seed: u64) -> Text {
-  var nodes = Cluster(script.site.slabs.size, script.node_names.size, faults, seed), output = ""
+  var nodes = Cluster(Frozen.of(script.site), script.node_names.size, faults, seed), output = ""
   for step in script.steps { output.add(play(edit nodes, script, step)) }
 
   nodes.heal()

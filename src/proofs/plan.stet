@@ -90,7 +90,7 @@ spec fn was_closed(known: History, id: EditId) -> Bool {
 proof fn verdicts_hold(known: History, progress: Progress, entries: [Entry], queue: List<Slab>) {
   require progress.fits(queue)
   require every slab: Slab {
-    if slab < known.slab_count { queue.has(slab) or progress.canceled.has(slab) }
+    if slab < known.site.slabs.size { queue.has(slab) or progress.canceled.has(slab) }
   }
 
   require every entry in entries {
@@ -111,7 +111,7 @@ proof fn verdicts_hold(known: History, progress: Progress, entries: [Entry], que
   }
 
   // A request names only real slabs.
-  prove every entry in entries { entry.change.request.makes_sense(known.slab_count) }
+  prove every entry in entries { entry.change.request.makes_sense(known.site.slabs.size) }
 
   // So each of them is queued or canceled.
   prove every entry in entries { progress.has_the_rest(queue, entry.change.request.slabs()) }
