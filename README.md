@@ -43,6 +43,7 @@ named `mill`, which can make edits too.
 | Line | Meaning |
 |-|-|
 | `limits widen 50 narrow 200` | How many mm wider or narrower a slab may be than the one before it |
+| `limits widen 50 narrow 200 enforce` | The same, and requests are dropped to stay within them |
 | `slab S1 1500` | The next slab of the original queue, and its width |
 | `planner ann` | A planner's node |
 | `ann: put S3 before S2` | Roll S3 at some time before S2 |

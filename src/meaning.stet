@@ -65,7 +65,7 @@ pub spec fn is_true(queue: [Slab], started_count: Int, request: Request, reason:
       queue.get(at) == slab and is_spoiled_at(queue, started_count, request, at)
     }
     :canceled(slab) => request.slabs().has(slab) and not queue.has(slab)
-    :overruled(_) => false  // That takes other edits to show, and not just a queue.
+    :overruled(_) | :too_steep(_) => false  // That takes other edits to show, and not just a queue.
   }
 }
 

@@ -6,8 +6,9 @@ import ./facts { Edit, EditId, Fact, Reason, Start }
 import ./history { History, is_newest_first }
 import ./meaning { bears_out, explains }
 import ./order { Rule }
-import ./plant { Slab }
+import ./plant { Neighbors, Slab }
 import ./salvage { Outcome, Progress, Remainder }
+import ./widths { Ahead, Demand }
 
 pub type Plan {
   pub readonly queue: List<Slab>,  // The started slabs, and then the waiting ones.
@@ -27,8 +28,9 @@ pub type Plan {
 data Entry {
   change: Edit,
   remainder: Remainder,
-  is_closed: Bool = false,  // Its outcome is the one that the mill recorded as it rolled past.
-  has_lost: Bool = false,
+  is_closed: Bool = false,       // Its outcome is the one that the mill recorded as it rolled past.
+  has_lost: Bool = false,        // Its rule is overruled, or dropped for width.
+  too_steep: Neighbors? = none,  // The violation that it's dropped for.
 }
 
 spec fn edits_of(entries: [Entry]) -> [Edit] { entries.map(entry => entry.change) }
@@ -56,9 +58,10 @@ pub fn merge(known: History) -> Plan {
   }
 
   progress = progress_of(known)
-  entries = judge(known, progress)
   waiting = waiting_slabs(known.site.slabs.size, progress)
   started = known.started()
+  ahead = Ahead { site: known.site.value, last_started: started.last(), waiting }
+  entries = judge(known, progress, ahead)
   ordered = in_order(waiting, entries.filter_map(entry => entry.kept_rule()))
 
   spec rest = ordered
@@ -134,7 +137,7 @@ fn progress_of(known: History) -> Progress {
   Progress { started, canceled }
 }
 
-fn judge(known: History, progress: Progress) -> List<Entry> {
+fn judge(known: History, progress: Progress, ahead: Ahead) -> List<Entry> {
   proved require every slab: Slab {
     if has_cancel_request(known, slab) { not progress.is_waiting(slab) }
   }
@@ -148,11 +151,12 @@ fn judge(known: History, progress: Progress) -> List<Entry> {
   closed = Map.of_pairs(known.starts.flat_map(start => start.closed))
   var entries = known.newest_first().map(change => entry_for(change, progress, closed))
 
-  is_kept = conflicts.settle(entries.filter_map(entry => entry.remainder.rule))
+  fates = widths.settle(ahead, entries.filter_map(entry => entry.demand()))
   var next = 0
   for edit entry in entries {
     if entry.remainder.rule is none { continue }
-    entry.has_lost = not is_kept[next]
+    entry.has_lost = fates[next] is not :kept
+    if fates[next] is :too_steep(violation) { entry.too_steep = violation }
     next += 1
   }
 
@@ -177,6 +181,10 @@ fn entry_for(change: Edit, progress: Progress, closed: Map<EditId, Reason>) -> E
   }
 
   Entry { change, remainder: left }
+}
+
+fn Entry.demand(self) -> Demand? {
+  Demand { rule: try @remainder.rule, is_forced: @change.is_forced }
 }
 
 fn Entry.kept_rule(self) -> Rule? {
@@ -226,6 +234,7 @@ fn Plan.why_lost(self, at: Int) -> Reason {
 
   loser = @entries[at].remainder
   if loser.outcome is :salvaged(:too_late(slab)) { return :too_late(slab) }
+  if @entries[at].too_steep is some(violation) { return :too_steep(violation) }
 
   rule = loser.rule else panic("only a rule can lose")
   winners = @entries[..at].filter(entry => entry.kept_rule() is not none)

@@ -88,6 +88,7 @@ test "each verdict is true of the queue, as trying every order shows" (seed: u64
       }
       :dropped(:canceled(slab)) => expect not merged.queue.has(slab)
       :dropped(:too_late(slab)) => expect started.has(slab) and granting.is_empty()
+      :dropped(:too_steep(_)) => panic("the limits aren't enforced")
       :dropped(:overruled(rivals)) => {
         expect not rivals.is_empty() and rivals.all(id => id.number > verdict.change.id.number)
         if not closed.has(verdict.change.id) { expect granting.is_empty() }

@@ -5,11 +5,15 @@ pub type Slab = Size
 
 pub type Millimeters = Int where it >= 0
 
-// How much wider or narrower a slab may be than the one that's rolled just before it.
-pub data Limits { widen: Millimeters, narrow: Millimeters }
+// How much wider or narrower a slab may be than the one that's rolled just before it. If they're
+// enforced, the merge drops requests to stay within them.
+pub data Limits { widen: Millimeters, narrow: Millimeters, is_enforced: Bool = false }
 
 pub data SlabDetails { name: Text, width: Millimeters }
 pub data Plant { slabs: List<SlabDetails>, limits: Limits }
+
+// `to` is rolled just after `from`.
+pub data Neighbors { from: Slab, to: Slab }
 
 // The slab at `position` in a queue is `change` wider than the one before it, or if that's
 // negative, narrower.

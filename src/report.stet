@@ -67,14 +67,17 @@ fn Writer.queue_lines(self) -> List<Text> {
 fn Writer.violation(self, found: Violation) -> Text {
   from = @name(@merged.queue[found.position - 1])
   to = @name(@merged.queue[found.position])
-  change = if found.change > 0 {
-    "widens by {found.change} mm, and the limit is {@site.limits.widen}"
-  } else {
-    "narrows by {-found.change} mm, and the limit is {@site.limits.narrow}"
+  (verb, amount) = @excess(found.change)
+  note = if found.position < @merged.started_count { " (both have started)" } else { "" }
+  "{from} to {to} {verb}s {amount}{note}"
+}
+
+fn Writer.excess(self, change: Int) -> (Text, Text) {
+  if change > 0 {
+    return ("widen", "by {change} mm, and the limit is {@site.limits.widen}")
   }
 
-  note = if found.position < @merged.started_count { " (both have started)" } else { "" }
-  "{from} to {to} {change}{note}"
+  ("narrow", "by {-change} mm, and the limit is {@site.limits.narrow}")
 }
 
 fn Writer.verdict(self, verdict: Verdict) -> Text {
@@ -98,6 +101,10 @@ fn Writer.reason(self, reason: Reason, request: Request) -> Text {
     }
     (:canceled(slab), _) => "{@name(slab)} is canceled"
     (:overruled(rivals), _) => "overruled by " + rivals.map(id => @label(id)).join(" with ")
+    (:too_steep(pair), _) => {
+      (verb, amount) = @excess(@site.slabs[pair.to].width - @site.slabs[pair.from].width)
+      "{@name(pair.from)} to {@name(pair.to)} would {verb} {amount}"
+    }
   }
 }
 

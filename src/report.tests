@@ -121,7 +121,7 @@ test "the report leaves out no slab, violation, edit or reason" (seed: u64) {
 fn expect_listed(text: Str, verdict: Verdict) {
   title = match verdict.outcome {
     :kept | :salvaged(:canceled(_)) => "Edits kept"
-    :dropped(:canceled(_) | :overruled(_)) => "Edits dropped for other reasons"
+    :dropped(:canceled(_) | :overruled(_) | :too_steep(_)) => "Edits dropped for other reasons"
     else => "Edits that came too late"
   }
 
@@ -135,6 +135,7 @@ fn expect_listed(text: Str, verdict: Verdict) {
     :salvaged(reason) | :dropped(reason) => match reason {
       :too_late(slab) => expect said.contains("had already") and said.contains("S{slab}")
       :canceled(slab) => expect said.contains("canceled") and said.contains("S{slab}")
+      :too_steep(pair) => expect said.starts_with(": S{pair.from} to S{pair.to} would ")
       :overruled(rivals) => {
         expect said.starts_with(": overruled by ann #") and said.count("#") == rivals.size
         expect rivals.all(id => said.contains("#{id.number} ("))

@@ -59,10 +59,8 @@ fn Parser.declare(edit self, words: [Str]) {
   }
 
   match words {
-    ["limits", "widen", widen, "narrow", narrow] => {
-      if @limits is not none { fail Invalid { message: "the limits are already set" } }
-      @limits = Limits { widen: number(widen, 0), narrow: number(narrow, 0) }
-    }
+    ["limits", "widen", widen, "narrow", narrow] => @set_limits(widen, narrow, false)
+    ["limits", "widen", widen, "narrow", narrow, "enforce"] => @set_limits(widen, narrow, true)
     ["slab", name, width] => {
       if @slabs.has(name) {
         fail Invalid { message: "there's already a slab named {name}" }
@@ -77,6 +75,11 @@ fn Parser.declare(edit self, words: [Str]) {
     ["slab", ..] => fail expected("`slab NAME WIDTH`")
     else => fail expected("`planner NAME`")
   }
+}
+
+fn Parser.set_limits(edit self, widen: Str, narrow: Str, is_enforced: Bool) {
+  if @limits is not none { fail Invalid { message: "the limits are already set" } }
+  @limits = Limits { widen: number(widen, 0), narrow: number(narrow, 0), is_enforced }
 }
 
 fn Parser.action(self, words: [Str]) -> Action {

@@ -78,6 +78,13 @@ test "a line that fits no form is refused" {
     .starts_with("line 5: expected")
 }
 
+test "the limits may end with `enforce`, and with nothing else" {
+  expect parse("limits widen 1 narrow 2 enforce").site.limits
+    == Limits { widen: 1, narrow: 2, is_enforced: true }
+  expect complaint(each("limits widen 1 narrow 2 force", "limits widen 1 narrow 2 enforce enforce"))
+    .starts_with("line 5: expected")
+}
+
 test "the limits are required" {
   expect parse("") fails Invalid { message: "there's no line `limits widen N narrow N`" }
 }

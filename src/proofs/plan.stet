@@ -65,6 +65,7 @@ spec fn Plan.is_why_lost(self, at: Int, reason: Reason) -> Bool {
           and @entries[i].remainder.rule is not none
       }
     }
+    :too_steep(violation) => entry.too_steep == violation
     else => entry.remainder.outcome == :salvaged(reason)
   }
 }

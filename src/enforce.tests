@@ -1,0 +1,110 @@
+// Whole scenarios about enforcing the width limits, run through the real main.
+import server/scenarios { CommandResult, run_command }
+import ./main
+
+// Slabs from A on, each 30 mm narrower than the one before.
+fn tapering(limits: Str, count: Size) -> Text {
+  slabs = List.filled_by(count, at => "slab {"ABCDEFGHI"[at..at + 1]} {1500 - 30 * at}\n")
+  "limits {limits}\n" + slabs.join("")
+}
+
+fn expect_output(input: Str, expected: Str) {
+  scenarios.run(main.main, autostart: false, files: [], () => {
+    expect run_command("", input: input) == CommandResult { stdout: expected }
+  })
+}
+
+test "a request that's dropped for width overrules nothing" with scenarios {
+  events = """
+    planner ann
+    planner bob
+    bob: put C before E
+    ann: put C before B
+    ann: put E before C
+    """
+  expected = """
+    == In the end, on every node (mill, ann, bob) ==
+    Queue:
+      1  A  1500 mm
+      2  C  1440 mm
+      3  B  1470 mm
+      4  D  1410 mm
+      5  E  1380 mm
+      6  F  1350 mm
+    Width violations: none
+    Edits that came too late: none
+    Edits dropped for other reasons:
+      ann #2 (put E before C): A to E would narrow by 120 mm, and the limit is 100
+    Edits kept:
+      bob #1 (put C before E)
+      ann #1 (put C before B)
+    Simulation: ticks 1, messages 10, lost 0, duplicated 0, crashes 0
+
+    """
+  expect_output(tapering("widen 50 narrow 100 enforce", 6) + events, expected)
+}
+
+test "two planners who ask the same thing are both dropped, and a late batch stays late"
+    with scenarios {
+  events = """
+    planner ann
+    planner bob
+    mill: start 2
+    bob: put I before G
+    ann: put I before G
+    ann: batch A C F
+    """
+  expected = """
+    == In the end, on every node (mill, ann, bob) ==
+    Queue:
+      1  A  1500 mm  started
+      2  B  1470 mm  started
+      3  C  1440 mm
+      4  D  1410 mm
+      5  E  1380 mm
+      6  F  1350 mm
+      7  G  1320 mm
+      8  H  1290 mm
+      9  I  1260 mm
+    Width violations: none
+    Edits that came too late:
+      ann #2 (batch A C F): the mill had already split the batch after starting A
+    Edits dropped for other reasons:
+      bob #1 (put I before G): I to G would widen by 60 mm, and the limit is 50
+      ann #1 (put I before G): I to G would widen by 60 mm, and the limit is 50
+    Edits kept: none
+    Simulation: ticks 1, messages 12, lost 0, duplicated 0, crashes 0
+
+    """
+  expect_output(tapering("widen 50 narrow 100 enforce", 9) + events, expected)
+}
+
+test "without `enforce`, nothing is dropped for width" with scenarios {
+  events = """
+    planner ann
+    planner bob
+    ann: force put C before B
+    bob: put D before C
+    """
+  expected = """
+    == In the end, on every node (mill, ann, bob) ==
+    Queue:
+      1  A  1500 mm
+      2  D  1410 mm
+      3  C  1440 mm
+      4  B  1470 mm
+      5  E  1380 mm
+      6  F  1350 mm
+    Width violations:
+      A to D narrows by 90 mm, and the limit is 80
+      B to E narrows by 90 mm, and the limit is 80
+    Edits that came too late: none
+    Edits dropped for other reasons: none
+    Edits kept:
+      bob #1 (put D before C)
+      ann #1 (force put C before B)
+    Simulation: ticks 1, messages 10, lost 0, duplicated 0, crashes 0
+
+    """
+  expect_output(tapering("widen 50 narrow 80", 6) + events, expected)
+}
