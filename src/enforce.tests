@@ -108,3 +108,208 @@ test "without `enforce`, nothing is dropped for width" with scenarios {
     """
   expect_output(tapering("widen 50 narrow 80", 6) + events, expected)
 }
+
+test "of two edits that are only too steep together, the older is dropped" with scenarios {
+  events = """
+    planner ann
+    planner bob
+    ann: put C before B
+    bob: put D before C
+    show bob
+    wait
+    mill: start 3
+    """
+  expected = """
+    == Line 12, on bob ==
+    Queue:
+      1  A  1500 mm
+      2  B  1470 mm
+      3  D  1410 mm
+      4  C  1440 mm
+      5  E  1380 mm
+      6  F  1350 mm
+    Width violations: none
+    Edits that came too late: none
+    Edits dropped for other reasons: none
+    Edits kept:
+      bob #1 (put D before C)
+
+    == In the end, on every node (mill, ann, bob) ==
+    Queue:
+      1  A  1500 mm  started
+      2  C  1440 mm  started
+      3  B  1470 mm  started
+      4  D  1410 mm
+      5  E  1380 mm
+      6  F  1350 mm
+    Width violations: none
+    Edits that came too late: none
+    Edits dropped for other reasons:
+      bob #1 (put D before C): A to D would narrow by 90 mm, and the limit is 80
+    Edits kept:
+      ann #1 (put C before B)
+    Simulation: ticks 2, messages 18, lost 0, duplicated 0, crashes 0
+
+    """
+  expect_output(tapering("widen 50 narrow 80 enforce", 6) + events, expected)
+}
+
+test "a request that's dropped for width comes back once another makes it safe" with scenarios {
+  events = """
+    planner ann
+    ann: batch A D
+    wait
+    show mill
+    ann: put C before B
+    wait
+    mill: start 2
+    """
+  expected = """
+    == Line 11, on mill ==
+    Queue:
+      1  A  1500 mm
+      2  B  1470 mm
+      3  C  1440 mm
+      4  D  1410 mm
+      5  E  1380 mm
+      6  F  1350 mm
+    Width violations: none
+    Edits that came too late: none
+    Edits dropped for other reasons:
+      ann #1 (batch A D): D to B would widen by 60 mm, and the limit is 50
+    Edits kept: none
+
+    == In the end, on every node (mill, ann) ==
+    Queue:
+      1  A  1500 mm  started
+      2  D  1410 mm  started
+      3  C  1440 mm
+      4  B  1470 mm
+      5  E  1380 mm
+      6  F  1350 mm
+    Width violations: none
+    Edits that came too late: none
+    Edits dropped for other reasons: none
+    Edits kept:
+      ann #1 (batch A D)
+      ann #2 (put C before B)
+    Simulation: ticks 3, messages 9, lost 0, duplicated 0, crashes 0
+
+    """
+  expect_output(tapering("widen 50 narrow 100 enforce", 6) + events, expected)
+}
+
+test "a start makes a drop for width final, even if the mill then crashes" with scenarios {
+  events = """
+    planner ann
+    ann: batch A D
+    wait
+    mill: start
+    crash mill
+    restart mill
+    ann: put C before B
+    wait
+    mill: start 2
+    """
+  expected = """
+    == In the end, on every node (mill, ann) ==
+    Queue:
+      1  A  1500 mm  started
+      2  C  1440 mm  started
+      3  B  1470 mm  started
+      4  D  1410 mm
+      5  E  1380 mm
+      6  F  1350 mm
+    Width violations: none
+    Edits that came too late: none
+    Edits dropped for other reasons:
+      ann #1 (batch A D): D to B would widen by 60 mm, and the limit is 50
+    Edits kept:
+      ann #2 (put C before B)
+    Simulation: ticks 3, messages 10, lost 0, duplicated 0, crashes 1
+
+    """
+  expect_output(tapering("widen 50 narrow 100 enforce", 6) + events, expected)
+}
+
+test "what's forced or canceled is rolled, however steep" with scenarios {
+  events = """
+    slab G 1280
+    slab H 1200
+    planner ann
+    planner bob
+    ann: force put D before B
+    ann: force put F before E
+    wait
+    bob: put E before F
+    bob: cancel G
+    wait
+    mill: start 3
+    """
+  expected = """
+    == In the end, on every node (mill, ann, bob) ==
+    Queue:
+      1  A  1500 mm  started
+      2  D  1410 mm  started
+      3  B  1470 mm  started
+      4  C  1440 mm
+      5  E  1380 mm
+      6  F  1350 mm
+      7  H  1200 mm
+    Width violations:
+      D to B widens by 60 mm, and the limit is 50 (both have started)
+      F to H narrows by 150 mm, and the limit is 100
+    Edits that came too late: none
+    Edits dropped for other reasons:
+      ann #2 (force put F before E): overruled by bob #1 (put E before F)
+    Edits kept:
+      ann #1 (force put D before B)
+      bob #1 (put E before F)
+      bob #2 (cancel G)
+    Simulation: ticks 3, messages 24, lost 0, duplicated 0, crashes 0
+
+    """
+  expect_output(tapering("widen 50 narrow 100 enforce", 6) + events, expected)
+}
+
+fn output_of(input: Str) -> Text {
+  var output = ""
+  scenarios.run(main.main, autostart: false, files: [], () => {
+    output = run_command("", input: input).stdout
+  })
+
+  output
+}
+
+// The mill drops the batch and starts A, and then hears of an edit that would have made it safe.
+const after_final_drop = """
+  planner ann
+  ann: batch A D
+  wait
+  mill: start
+  ann: put C before B
+
+  """
+
+test "a planner may ask again for what a start made final" with scenarios {
+  events = after_final_drop + "ann: batch A D\n"
+  expect output_of(tapering("widen 50 narrow 100 enforce", 6) + events).contains("""
+    Edits dropped for other reasons:
+      ann #1 (batch A D): D to B would widen by 60 mm, and the limit is 50
+    Edits kept:
+      ann #2 (put C before B)
+      ann #3 (batch A D)
+    """)
+}
+
+test "a final drop counts as kept once the mill has rolled it as asked" with scenarios {
+  events = after_final_drop + "ann: force put D before C\nwait\nmill: start\n"
+  expect output_of(tapering("widen 50 narrow 100 enforce", 6) + events)
+    .contains("Edits dropped for other reasons: none\nEdits kept:\n  ann #1 (batch A D)\n")
+}
+
+test "a final drop keeps its reason when its slab is canceled" with scenarios {
+  events = after_final_drop + "ann: cancel D\n"
+  expect output_of(tapering("widen 50 narrow 100 enforce", 6) + events)
+    .contains("ann #1 (batch A D): D to B would widen by 60 mm, and the limit is 50\n")
+}

@@ -69,7 +69,8 @@ pub type Reason =
   | too_steep(Neighbors)     // It would break a width limit between these slabs.
 
 // The mill started `slab` at `position` in the queue. `closed` has the requests that it had already
-// dropped and has now rolled past, so that nobody takes them for ones that came too late.
+// dropped and has now rolled past, so that nobody takes them for ones that came too late. It also
+// has those that it had dropped for width, which stay dropped from now on.
 pub data Start { position: Size, slab: Slab, closed: List<(EditId, Reason)> = [] }
 
 pub type Fact = edited(Edit) | started(Start)

@@ -163,8 +163,8 @@ fn judge(known: History, progress: Progress, ahead: Ahead) -> List<Entry> {
   entries
 }
 
-// A request that the mill has closed keeps the mill's reason, unless it has come true after all, as
-// a batch does if the slabs that the mill left behind are canceled.
+// A request that the mill has closed keeps the mill's reason, unless it has come true after all:
+// the mill rolled it as asked anyway, or the slabs that it left out of a batch are canceled.
 fn entry_for(change: Edit, progress: Progress, closed: Map<EditId, Reason>) -> Entry {
   proved require if change.request is :cancel(slab) { not progress.is_waiting(slab) }
   claim result.change == change and result.follows_from(progress)
@@ -176,7 +176,8 @@ fn entry_for(change: Edit, progress: Progress, closed: Map<EditId, Reason>) -> E
   claim not result.has_lost
 
   left = progress.remainder(change.request)
-  if not left.outcome.is_granted() and closed.get(change.id) is some(reason) {
+  has_come_true = left.outcome.is_granted() and left.rule is none
+  if not has_come_true and closed.get(change.id) is some(reason) {
     return Entry { change, remainder: Remainder { outcome: :dropped(reason) }, is_closed: true }
   }
 
@@ -257,10 +258,14 @@ pub fn Plan.next_start(self) -> Start? {
   slab = try @queue.get(@started_count)
   var start = Start { position: @started_count, slab }
   for at, entry in @entries {
-    if entry.has_lost and entry.remainder.rule is some(rule) and rule.is_broken_by_starting(slab) {
-      start.closed.push((entry.change.id, @why_lost(at)))
-    }
+    if entry.is_closed_by_starting(slab) { start.closed.push((entry.change.id, @why_lost(at))) }
   }
 
   start
+}
+
+// Any start makes a drop for width final. An overruled request is open until it's out of reach.
+fn Entry.is_closed_by_starting(self, slab: Slab) -> Bool {
+  if not @has_lost { return false }
+  @too_steep is not none or @remainder.rule is some(rule) and rule.is_broken_by_starting(slab)
 }
