@@ -1,6 +1,6 @@
 import ./history { History }
 import ./machine { NodeIsDown }
-import ./models { first_slabs, grants, level_plant, random_request }
+import ./models { first_slabs, grants, level_plant, random_request, uneven_plant }
 import ./plan
 
 fn Cluster.known(self, id: NodeId) -> History {
@@ -45,8 +45,17 @@ test "a crashed node does nothing until it restarts, and then carries on" {
 const stormy = Faults { loss: 40, duplicates: 30, max_delay: 3, crashes: 15 }
 
 test "the rules hold on every node at every step, whatever fails" (seed: u64) {
-  slabs = first_slabs(8)
-  var rng = random.stream(seed, 1), cluster = Cluster(level_plant(slabs.size), 4, stormy, seed)
+  check_stormy_shift(level_plant(8), seed)
+}
+
+test "the same rules hold when the limits are enforced" (seed: u64) {
+  var rng = random.stream(seed, 2)
+  check_stormy_shift(uneven_plant(edit rng, 8), seed)
+}
+
+fn check_stormy_shift(site: Frozen<Plant>, seed: u64) {
+  slabs = first_slabs(site.slabs.size)
+  var rng = random.stream(seed, 1), cluster = Cluster(site, 4, stormy, seed)
   var accepted = List.filled(4, List<Request>()), rolled = List<Slab>()
   var fixed = List.filled(4, List<Slab>())  // What each node has shown as started.
   for _ in 0..60 {

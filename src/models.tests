@@ -12,6 +12,17 @@ pub fn level_plant(count: Size) -> Frozen<Plant> {
   Frozen.of(Plant { slabs, limits: Limits { widen: 0, narrow: 0 } })
 }
 
+// Its limits are enforced. Its slabs mostly taper, but the original queue can have violations too.
+pub fn uneven_plant(edit rng: Rng, count: Size) -> Frozen<Plant> {
+  slabs = List.filled_by(count, slab => SlabDetails {
+    name: "S{slab}",
+    width: 10 * (count - slab) + rng.below(15),
+  })
+
+  limits = Limits { widen: rng.between(0, 50), narrow: rng.between(15, 60), is_enforced: true }
+  Frozen.of(Plant { slabs, limits })
+}
+
 pub fn every_order(slabs: [Slab]) -> List<List<Slab>> {
   if slabs.is_empty() { return [[]] }
   var orders = List<List<Slab>>()

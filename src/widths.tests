@@ -1,0 +1,216 @@
+// Compares each node with a slow model of the rules in NOTES.md. Those are worded in terms of the
+// merge without `enforce`, so the model uses that, and planners.tests checks it.
+import random { Rng }
+import ./facts { Edit, EditId, NodeId, Request, mill }
+import ./history { History }
+import ./models { first_slabs, grants, random_request, uneven_plant }
+import ./node { Node }
+import ./plan { Plan }
+import ./plant { Limits }
+import ./salvage { Outcome }
+
+type Model { known: History }
+
+// The merge without `enforce`, where each of the `absent` edits asks for nothing.
+fn Model.merge(self, absent: [EditId]) -> Plan {
+  limits = Limits { ..@known.site.limits, is_enforced: false }
+  var plain = History(Frozen.of(Plant { slabs: @known.site.slabs, limits }), @known.edits.size)
+  for made in @known.edits.flatten() {
+    request: Request = if absent.has(made.id) { :together([]) } else { made.request }
+    expect plain.learn(:edited(Edit { ..made, request }))
+  }
+
+  for start in @known.starts { expect plain.learn(:started(start)) }
+  plan.merge(plain)
+}
+
+fn Model.violations_ahead(self, merged: Plan) -> List<Neighbors> {
+  var found = List<Neighbors>()
+  for at in max(merged.started_count, 1)..merged.queue.size {
+    (from, to) = (merged.queue[at - 1], merged.queue[at])
+    change = @known.site.slabs[to].width - @known.site.slabs[from].width
+    if not (-@known.site.limits.narrow <= change <= @known.site.limits.widen) {
+      found.push(Neighbors { from, to })
+    }
+  }
+
+  found
+}
+
+fn Model.avoidable(self, merged: Plan) -> List<Neighbors> {
+  optional = merged.verdicts().filter(
+    verdict => verdict.change.request is not :cancel(_)
+      and (not verdict.change.is_forced or verdict.outcome is :dropped(_))
+  )
+  unavoidable = @violations_ahead(@merge(optional.map(verdict => verdict.change.id)))
+  @violations_ahead(merged).filter(violation => not unavoidable.has(violation))
+}
+
+// The unforced requests, oldest first.
+fn Model.unforced(self) -> List<EditId> {
+  @known.newest_first()
+    .reversed()
+    .filter(made => not made.is_forced and made.request is not :cancel(_))
+    .map(made => made.id)
+}
+
+// All that's dropped for width, given the drops that are `final`.
+fn Model.dropped(self, final: [EditId]) -> List<EditId> {
+  var dropped = final.list()
+  while @avoidable(@merge(dropped)).first() is some(violation) {
+    dropped.extend(@drops_for(violation, copy dropped))
+  }
+
+  loop {
+    count = dropped.size
+    for id in reverse @unforced() {
+      if dropped.has(id) and not final.has(id) and @reason(id, dropped) is none {
+        dropped.retain(other => other != id)
+      }
+    }
+
+    if dropped.size == count { return dropped }
+  }
+}
+
+fn Model.drops_for(self, violation: Neighbors, dropped: [EditId]) -> List<EditId> {
+  now = @merge(dropped)
+  left = @unforced().filter(id => not dropped.has(id))
+  cures = left.filter(
+    id => outcome_of(now, id) is not :dropped(_)
+      and not @violations_ahead(@merge(dropped + [id])).has(violation)
+  )
+  if cures.min_by(id => @violations_ahead(@merge(dropped + [id])).size) is some(id) { return [id] }
+
+  var group = List<EditId>()
+  while @avoidable(@merge(dropped + group)).has(violation) { group.push(left[group.size]) }
+  for id in group.reversed() {
+    others = group.filter(other => other != id)
+    if not @avoidable(@merge(dropped + others)).has(violation) { group = others }
+  }
+
+  group
+}
+
+fn Model.reason(self, id: EditId, dropped: [EditId]) -> Neighbors? {
+  @avoidable(@merge(dropped.filter(other => other != id))).first()
+}
+
+fn outcome_of(merged: Plan, id: EditId) -> Outcome {
+  verdicts = merged.verdicts()
+  (verdicts.first_where(verdict => verdict.change.id == id) else panic("no verdict")).outcome
+}
+
+fn is_rolled_as_asked(merged: Plan, request: Request) -> Bool {
+  started = merged.queue[..merged.started_count]
+  grants(merged.queue, request) and match request {
+    :before(first, _) => started.has(first)
+    :together(batch) => batch.count(slab => started.has(slab)) >= 2
+      and batch.all(slab => started.has(slab) or not merged.queue.has(slab))
+    :cancel(_) => false
+  }
+}
+
+// The start that made a drop final, and what the mill said of the request at the time.
+data FinalDrop { position: Int, outcome: Outcome }
+
+type Shift { nodes: List<Node>, final: Map<EditId, FinalDrop> = Map() }
+
+// Returns all that the node has dropped for width.
+fn Shift.check(self, id: NodeId) -> List<EditId> {
+  model = Model { known: @nodes[id].known }
+  merged = @nodes[id].current_plan()
+  expect model.avoidable(merged) == []
+
+  final = @final.keys().filter(each => @final[each].position < merged.started_count)
+  dropped = model.dropped(final)
+  expected = model.merge(dropped)
+  expect merged.queue == expected.queue
+  for verdict in merged.verdicts() {
+    made = verdict.change
+    if not dropped.has(made.id) {
+      expect verdict.outcome == outcome_of(expected, made.id)
+    } else if final.has(made.id) and is_rolled_as_asked(merged, made.request) {
+      expect verdict.outcome.is_granted()
+    } else if final.has(made.id) {
+      expect verdict.outcome == @final[made.id].outcome
+    } else if outcome_of(model.merge([]), made.id) is :salvaged(:too_late(slab))
+        | :dropped(:too_late(slab)) {
+      expect verdict.outcome == :dropped(:too_late(slab))
+    } else {
+      expect model.reason(made.id, dropped) is some(violation)
+        and verdict.outcome == :dropped(:too_steep(violation))
+    }
+  }
+
+  dropped
+}
+
+fn Shift.start(edit self) {
+  dropped = @check(mill)
+  was = @nodes[mill].current_plan()
+  if @nodes[mill].start_next() is none { return }
+  for id in dropped {
+    if @final.has(id) { continue }
+    @final[id] = FinalDrop { position: was.started_count, outcome: outcome_of(was, id) }
+  }
+}
+
+fn Shift.pull(edit self, to: NodeId, from: NodeId, limit: Size = 99) {
+  question = @nodes[to].question()
+  some(:tell(news)) = @nodes[from].receive(question).reply else return
+  _ = @nodes[to].receive(:tell(news.first_items(limit).list()))
+}
+
+// Planners often repeat each other, since that's when no one drop ends a violation.
+fn random_shift(edit rng: Rng, step_count: Int, is_checked: Bool) -> Shift {
+  site = uneven_plant(edit rng, 8)
+  var shift = Shift { nodes: List.filled_by(3, id => node.recover(id, site, 3, [])) }
+  var request = random_request(edit rng, first_slabs(8))
+  for _ in 0..step_count {
+    var id = Size(rng.below(3))
+    match rng.below(12) {
+      0..=5 => {
+        if rng.chance(0.75) { request = random_request(edit rng, first_slabs(8)) }
+        _ = shift.nodes[id].submit(request, request is not :cancel(_) and rng.chance(0.15))
+      }
+      6..=10 => shift.pull(id, Size(rng.below(3)), Size(rng.between(1, 12)))
+      else => {
+        id = mill
+        if is_checked { shift.start() } else { _ = shift.nodes[mill].start_next() }
+      }
+    }
+
+    if is_checked { _ = shift.check(id) }
+  }
+
+  shift
+}
+
+test "every node drops what the model does, whatever it has heard" (seed: u64) {
+  var rng = random.new(seed), shift = random_shift(edit rng, 25, true)
+  for id in 1..3 { shift.pull(mill, id) }
+  for _ in 0..rng.below(9) { shift.start() }
+  _ = shift.check(mill)
+  for id in 1..3 {
+    shift.pull(id, mill)
+    expect shift.nodes[id].current_plan() == shift.nodes[mill].current_plan()
+  }
+}
+
+test "left alone, the mill rolls a queue that has no violation ahead as it is" (seed: u64) {
+  var rng = random.new(seed)
+  for _ in 0..10 {
+    var shift = random_shift(edit rng, rng.below(40), false), promised: List<Slab>? = none
+    for id in 1..3 { shift.pull(mill, id) }
+    loop {
+      merged = shift.nodes[mill].current_plan()
+      if promised is some(queue) { expect merged.queue == queue }
+      if Model { known: shift.nodes[mill].known }.violations_ahead(merged).is_empty() {
+        promised = merged.queue
+      }
+
+      if shift.nodes[mill].start_next() is none { break }
+    }
+  }
+}
