@@ -53,6 +53,51 @@ fn rivals_among(loser: Rule, kept: [Rule]) -> List<Int> {
   positions.reversed()
 }
 
+// Settles the same rules many times, with different ones left out. A set of rivals rules its loser
+// out whenever they're all kept, so by remembering those it seldom has to search.
+pub type Referee {
+  rules: List<Rule>,
+  defeats: List<List<List<Int>>>,  // For each rule, the sets of rivals that it has lost to.
+}
+
+// For each rule, whether it's kept, and the order that the kept ones give.
+pub data Ruling { is_kept: List<Bool>, order: List<Slab> }
+
+pub fn Referee.new(take rules: List<Rule>) -> Referee {
+  Referee { defeats: List.filled(rules.size, List<List<Int>>()), rules }
+}
+
+// Keeps what `settle` would if it were only given the rules that aren't left out.
+pub fn Referee.settle(edit self, slabs: [Slab], is_left_out: [Bool]) -> Ruling {
+  loop {
+    var is_kept = List<Bool>(), kept = List<Int>()
+    for at, lost_to in @defeats {
+      is_kept.push(not is_left_out[at] and not lost_to.any(set => set.all(rival => is_kept[rival])))
+      if is_kept[at] { kept.push(at) }
+    }
+
+    if order.arrange(slabs, kept.map(at => @rules[at])) is some(found) {
+      return Ruling { is_kept, order: found }
+    }
+
+    @learn(kept)
+  }
+}
+
+// Notes who loses to whom among these rules, which contradict each other.
+fn Referee.learn(edit self, contenders: [Int]) {
+  var winners = List<Int>()
+  for i, has_won in settle(contenders.map(at => @rules[at])) {
+    if has_won {
+      winners.push(contenders[i])
+      continue
+    }
+
+    blamed = rivals(@rules[contenders[i]], winners.map(at => @rules[at]))
+    @defeats[contenders[i]].push(blamed.map(position => winners[position]))
+  }
+}
+
 // A slab that no rule names can always go last.
 fn is_possible(rules: [Rule]) -> Bool {
   order.arrange(named_slabs(rules).into_list().sorted(), rules) is not none

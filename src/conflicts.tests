@@ -55,3 +55,19 @@ test "requests about different slabs are settled as they would be alone" (seed: 
 fn can_obey(orders: [List<Slab>], rules: [Rule]) -> Bool {
   orders.any(candidate => rules.all(rule => obeys(candidate, rule)))
 }
+
+test "a referee settles each subset as it would be settled alone" (seed: u64) {
+  var rng = random.new(seed)
+  slabs = first_slabs(7)
+  rules = List.filled_by(rng.below(20), _ => random_rule(edit rng, slabs))
+  var referee = Referee(rules)
+  for _ in 0..10 {
+    is_left_out = rules.map(_ => rng.chance(0.2))
+    ruling = referee.settle(slabs, is_left_out)
+    present = List.filled_by(rules.size, at => at).filter(at => not is_left_out[at])
+    expect present.map(at => ruling.is_kept[at]) == settle(present.map(at => rules[at]))
+    kept = present.filter(at => ruling.is_kept[at])
+    expect ruling.is_kept.count(is_kept => is_kept) == kept.size
+    expect order.arrange(slabs, kept.map(at => rules[at])) == ruling.order
+  }
+}

@@ -1,5 +1,5 @@
 // Chooses which requests to drop so that the merge has no avoidable width violation.
-import ./conflicts
+import ./conflicts { Referee }
 import ./order { Rule }
 import ./plant { Neighbors, Plant, Slab }
 
@@ -16,12 +16,17 @@ pub data Ahead { site: read Plant, last_started: Slab?, waiting: [Slab] }
 
 // What becomes of each demand, where each outranks those after it.
 pub fn settle(ahead: Ahead, demands: [Demand]) -> List<Fate> {
-  if not ahead.site.limits.is_enforced {
-    return conflicts.settle(demands.map(demand => demand.rule)).map(is_kept => by_rank(is_kept))
+  rules = demands.map(demand => demand.rule)
+  is_kept = conflicts.settle(rules)
+  if not ahead.site.limits.is_enforced { return is_kept.map(each => by_rank(each)) }
+
+  var search = Search { ahead, demands, referee: Referee(rules) }
+  var trial = Trial {
+    is_dropped: List.filled(demands.size, false),
+    violations: search.violations_of(at => is_kept[at]),
+    is_kept,
   }
 
-  search = Search { ahead, demands }
-  var trial = search.without([])
   while search.avoidable(trial).first() is some(violation) {
     trial = search.drop_one(trial, violation) else search.drop_several(trial, violation)
   }
@@ -33,18 +38,17 @@ fn by_rank(is_kept: Bool) -> Fate {
   if is_kept { :kept } else { :overruled }
 }
 
-// The violations that would follow from rolling the waiting slabs by these rules.
-fn Ahead.violations(self, rules: [Rule]) -> List<Neighbors> {
-  var queue = order.arrange(@waiting, rules) else panic("the kept rules contradict each other")
+// The violations that would follow from rolling the waiting slabs in this order.
+fn Ahead.violations(self, take queue: List<Slab>) -> List<Neighbors> {
   if @last_started is some(slab) { queue.insert(0, slab) }
   @site.width_violations(queue)
     .map(found => Neighbors { from: queue[found.position - 1], to: queue[found.position] })
 }
 
-type Search { ahead: Ahead, demands: [Demand] }
+type Search { ahead: Ahead, demands: [Demand], referee: Referee }
 
-// The merge as it would be if the demands at the positions in `dropped` had never been made.
-data Trial { dropped: List<Int>, is_kept: List<Bool>, violations: List<Neighbors> }
+// The merge as it would be if the dropped demands had never been made.
+data Trial { is_dropped: List<Bool>, is_kept: List<Bool>, violations: List<Neighbors> }
 
 fn Trial.fates(self, reasons: Map<Int, Neighbors>) -> List<Fate> {
   List.filled_by(@is_kept.size, at => match reasons.get(at) {
@@ -53,40 +57,42 @@ fn Trial.fates(self, reasons: Map<Int, Neighbors>) -> List<Fate> {
   })
 }
 
-fn Search.without(self, dropped: [Int]) -> Trial {
-  left = @positions().filter(at => not dropped.has(at))
-  var is_kept = List.filled(@demands.size, false)
-  for i, verdict in conflicts.settle(left.map(at => @demands[at].rule)) {
-    is_kept[left[i]] = verdict
-  }
-
-  rules = left.filter(at => is_kept[at]).map(at => @demands[at].rule)
-  Trial { dropped: dropped.sorted(), is_kept, violations: @ahead.violations(rules) }
+// The same trial, but with the demand at `at` dropped, or brought back if it was dropped.
+fn Search.toggle(edit self, trial: Trial, at: Int) -> Trial {
+  var is_dropped = copy trial.is_dropped
+  is_dropped[at] = not is_dropped[at]
+  ruling = @referee.settle(@ahead.waiting, is_dropped)
+  Trial { is_dropped, is_kept: ruling.is_kept, violations: @ahead.violations(ruling.order) }
 }
 
 fn Search.positions(self) -> List<Int> { List.filled_by(@demands.size, at => at) }
 
+fn Search.violations_of(self, is_chosen: fn(Int) -> Bool) -> List<Neighbors> {
+  rules = @positions().filter(is_chosen).map(at => @demands[at].rule)
+  @ahead.violations(order.arrange(@ahead.waiting, rules) else panic("kept rules have an order"))
+}
+
 // A drop can let a forced demand come back, so what's avoidable differs from trial to trial.
 fn Search.avoidable(self, trial: Trial) -> List<Neighbors> {
   if trial.violations.is_empty() { return [] }
-  forced = @positions().filter(at => trial.is_kept[at] and @demands[at].is_forced)
-  unavoidable = Set.of(@ahead.violations(forced.map(at => @demands[at].rule)))
+  unavoidable = Set.of(@violations_of(at => trial.is_kept[at] and @demands[at].is_forced))
   trial.violations.filter(violation => not unavoidable.has(violation))
 }
 
 // The demands that could be dropped next, oldest first. Some of them may be overruled for now.
 fn Search.droppable(self, trial: Trial) -> List<Int> {
-  @positions().filter(at => not @demands[at].is_forced and not trial.dropped.has(at)).reversed()
+  @positions().filter(at => not @demands[at].is_forced and not trial.is_dropped[at]).reversed()
 }
 
 // Returns none if no one drop ends the violation.
-fn Search.drop_one(self, now: Trial, violation: Neighbors) -> Trial? {
+fn Search.drop_one(edit self, now: Trial, violation: Neighbors) -> Trial? {
   var best: Trial? = none
   for at in @droppable(now) {
     if not now.is_kept[at] { continue }
-    trial = @with_drop(now, at)
+    trial = @toggle(now, at)
     if trial.violations.has(violation) { continue }
     if best is some(older) and older.violations.size <= trial.violations.size { continue }
+
     best = trial
   }
 
@@ -95,44 +101,36 @@ fn Search.drop_one(self, now: Trial, violation: Neighbors) -> Trial? {
 
 // Drops the oldest demands until the violation isn't avoidable, as it can't be once only forced
 // ones are left. Then it takes back those that made no difference.
-fn Search.drop_several(self, now: Trial, violation: Neighbors) -> Trial {
-  var trial = copy now, suspects = List<Int>()
-  for at in @droppable(now) {
+fn Search.drop_several(edit self, take trial: Trial, violation: Neighbors) -> Trial {
+  var suspects = List<Int>()
+  for at in @droppable(trial) {
     suspects.push(at)
-    trial = @with_drop(trial, at)
+    trial = @toggle(trial, at)
     if not @avoidable(trial).has(violation) { break }
   }
 
   for at in reverse suspects {
-    spared = @with_back(trial, at)
+    spared = @toggle(trial, at)
     if not @avoidable(spared).has(violation) { trial = spared }
   }
 
   trial
 }
 
-fn Search.with_drop(self, trial: Trial, leaving: Int) -> Trial {
-  @without(copy trial.dropped + [leaving])
-}
-
-fn Search.with_back(self, trial: Trial, returning: Int) -> Trial {
-  @without(trial.dropped.filter(at => at != returning))
-}
-
 // Brings back each demand that's safe, newest first. That can make another one safe, or change its
 // reason, so the reasons come from a round in which none came back.
-fn Search.bring_back(self, take trial: Trial) -> List<Fate> {
+fn Search.bring_back(edit self, take trial: Trial) -> List<Fate> {
   loop {
-    dropped = copy trial.dropped
+    dropped = @positions().filter(at => trial.is_dropped[at])
     var reasons = Map<Int, Neighbors>()
     for at in dropped {
-      restored = @with_back(trial, at)
+      restored = @toggle(trial, at)
       match @avoidable(restored).first() {
         some(violation) => reasons[at] = violation
         none => trial = restored
       }
     }
 
-    if trial.dropped == dropped { return trial.fates(reasons) }
+    if reasons.size == dropped.size { return trial.fates(reasons) }
   }
 }
