@@ -60,16 +60,24 @@ fn leads(batch: [Slab], order: [Slab]) -> Bool {
 // Returns none only if no order obeys all the rules. `slabs` is in ascending order, and they leave
 // that order only where a rule makes them.
 pub fn arrange(slabs: [Slab], rules: [Rule]) -> List<Slab>? {
+  lowest = slabs.first() else return []
+  var places = List.filled(slabs[slabs.size - 1] - lowest + 1, Place(0))
+  for place, slab in slabs { places[slab - lowest] = place }
+
   var problem = Problem { slabs: slabs.list() }
   for rule in rules {
     match rule {
-      :before(first, second) => problem.pairs.push(Pair { first, second })
-      :together(batch) => problem.batches.push(batch)
-      :next(batch) => {
-        // An unbroken batch is at the front once any one of its slabs precedes all the others.
-        problem.batches.push(batch)
-        for second in slabs.filter(slab => not batch.has(slab)) {
-          problem.pairs.push(Pair { first: batch[0], second })
+      :before(first, second) =>
+        problem.pairs.push(Pair { first: places[first - lowest], second: places[second - lowest] })
+      :together(batch) | :next(batch) =>
+        problem.batches.push(batch.map(slab => places[slab - lowest]))
+    }
+
+    // An unbroken batch is at the front once any one of its slabs precedes all the others.
+    if rule is :next(batch) {
+      for second, slab in slabs {
+        if not batch.has(slab) {
+          problem.pairs.push(Pair { first: places[batch[0] - lowest], second })
         }
       }
     }
@@ -78,12 +86,17 @@ pub fn arrange(slabs: [Slab], rules: [Rule]) -> List<Slab>? {
   solve(problem)
 }
 
-data Problem { slabs: List<Slab>, pairs: List<Pair> = [], batches: List<Batch> = [] }
+// A position in a problem's `slabs`. Enforcing the width limits takes thousands of searches, so
+// they work with these, which can index a list where a slab would need a map.
+type Place = Size
+
+data Problem { slabs: List<Slab>, pairs: List<Pair> = [], batches: List<List<Place>> = [] }
 
 fn solve(take problem: Problem) -> List<Slab>? {
   size = problem.slabs.size
   if size <= 1 { return problem.slabs }
   problem.batches.retain(batch => 1 < batch.size < size)  // Any order satisfies the others.
+  if problem.pairs.is_empty() and problem.batches.is_empty() { return problem.slabs }
 
   linked = linked_blocks(problem)
   blocks = if linked.size > 1 {
@@ -99,42 +112,66 @@ fn solve(take problem: Problem) -> List<Slab>? {
 
 // Groups the slabs that batches link, directly or not. Blocks are in order of their lowest slab.
 fn linked_blocks(problem: Problem) -> List<Block> {
-  positions = Map.of_pairs(List.filled_by(problem.slabs.size, at => (problem.slabs[at], Size(at))))
   var links = UnionFind.new()
   for batch in problem.batches {
-    for slab in batch { _ = links.union(positions[batch[0]], positions[slab]) }
+    for place in batch { _ = links.union(batch[0], place) }
   }
 
-  problem.slabs.group_by(slab => links.find(positions[slab])).values()
+  var blocks = List<Block>(), number_of_root = List.filled<Int?>(problem.slabs.size, none)
+  for place in 0..problem.slabs.size {
+    root = links.find(place)
+    if number_of_root[root] is some(number) {
+      blocks[number].push(place)
+    } else {
+      number_of_root[root] = blocks.size
+      blocks.push([place])
+    }
+  }
+
+  blocks
 }
 
 // Gives each block the pairs and batches that lie inside it. The order of the blocks has already
 // taken care of the rest.
-fn divide(problem: Problem, blocks: [Block]) -> List<Problem> {
+fn divide(problem: Problem, take blocks: List<Block>) -> List<Problem> {
   numbers = block_numbers(blocks)
-  var inner = blocks.map(block => Problem { slabs: block.sorted() })
+  var inner = List<Problem>(), places = List.filled(problem.slabs.size, Place(0))
+  for block in take blocks {
+    var slabs = block
+    slabs.sort()
+    for at, edit each in slabs {
+      places[each] = at
+      each = problem.slabs[each]
+    }
+
+    inner.push(Problem { slabs })
+  }
+
   for pair in problem.pairs {
     number = numbers[pair.first]
-    if numbers[pair.second] == number { inner[number].pairs.push(pair) }
+    if numbers[pair.second] != number { continue }
+    inner[number].pairs.push(Pair { first: places[pair.first], second: places[pair.second] })
   }
 
   for batch in problem.batches {
     number = numbers[batch[0]]
-    if batch.all(slab => numbers[slab] == number) { inner[number].batches.push(batch) }
+    if batch.all(place => numbers[place] == number) {
+      inner[number].batches.push(batch.map(place => places[place]))
+    }
   }
 
   inner
 }
 
-data Pair { first: Slab, second: Slab }
+data Pair { first: Place, second: Place }
 
 // Slabs that are rolled back to back, in an order that's still to be worked out.
-type Block = List<Slab>
+type Block = List<Place>
 
-fn block_numbers(blocks: [Block]) -> Map<Slab, Int> {
-  var numbers = Map<Slab, Int>()
+fn block_numbers(blocks: [Block]) -> List<Int> {
+  var numbers = List.filled(blocks.sum(block => block.size), 0)
   for number, block in blocks {
-    for slab in block { numbers[slab] = number }
+    for place in block { numbers[place] = number }
   }
 
   numbers
@@ -147,7 +184,7 @@ fn goes_forward(blocks: [Block], pairs: [Pair]) -> Bool {
 
 // Puts each block in turn as early as the pairs allow. So "put A before B" brings A forward, and
 // doesn't send B back. Returns none if the pairs form a cycle.
-fn pull_forward(blocks: [Block], pairs: [Pair]) -> List<Block>? {
+fn pull_forward(take blocks: List<Block>, pairs: [Pair]) -> List<Block>? {
   numbers = block_numbers(blocks)
   var earlier = List.filled(blocks.size, List<Int>()), later_count = List.filled(blocks.size, 0)
   for pair in pairs {
@@ -162,7 +199,7 @@ fn pull_forward(blocks: [Block], pairs: [Pair]) -> List<Block>? {
   free = List.filled_by(blocks.size, number => number).filter(number => later_count[number] == 0)
   var ready = Heap.of(free, (a, b) => a > b), backward = List<Block>()
   while ready.pop((a, b) => a > b) is some(last) {
-    backward.push(blocks[last])
+    backward.push(blocks[last].take())
     for number in earlier[last] {
       later_count[number] -= 1
       if later_count[number] == 0 { ready.push(number, (a, b) => a > b) }
