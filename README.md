@@ -123,7 +123,7 @@ If one of these fails, the program panics.
 - Each merge checks that the waiting slabs obey what's left of every kept request.
 - Before a node takes in a fact, it checks that a request names real slabs and none twice, or that a
   start is of a real slab that hasn't started. Recovery checks that the journal is in order.
-- Each run checks that all the nodes end with the same report.
+- Each run checks that all the nodes end up knowing the same facts, and so have the same report.
 
 ## What's only tested
 - A request is only overruled if no order could satisfy it along with the newer ones, and the edits

@@ -9,9 +9,14 @@ pub fn run(script: Scenario, faults: Faults, seed: u64) -> Text {
   for step in script.steps { output.add(play(edit nodes, script, step)) }
 
   nodes.heal()
-  reports = List.filled_by(script.node_names.size, id => view(nodes, script, id))
-  agreed = reports[facts.mill] else panic("healing restarts every node")
-  if reports.any(each => each != agreed) { panic("the nodes disagree after hearing everything") }
+  agreed = view(nodes, script, facts.mill) else panic("healing restarts every node")
+
+  // A report depends only on what its node knows, so one merge does for them all.
+  for id in 0..script.node_names.size {
+    if nodes.running(id)?.known != nodes.running(facts.mill)?.known {
+      panic("the nodes disagree after hearing everything")
+    }
+  }
 
   counts = nodes.counts
   output.add("== In the end, on every node ({script.node_names.join(", ")}) ==\n{agreed}")
