@@ -20,7 +20,13 @@ pub fn settle(ahead: Ahead, demands: [Demand]) -> List<Fate> {
   is_kept = conflicts.settle(rules)
   if not ahead.site.limits.is_enforced { return is_kept.map(each => by_rank(each)) }
 
-  var search = Search { ahead, demands, referee: Referee(rules) }
+  var search = Search {
+    ahead,
+    demands,
+    stretches: rules.map(rule => stretch_of(rule)),
+    referee: Referee(rules),
+  }
+
   var trial = Trial {
     is_dropped: List.filled(demands.size, false),
     violations: search.violations_of(at => is_kept[at]),
@@ -45,7 +51,7 @@ fn Ahead.violations(self, take queue: List<Slab>) -> List<Neighbors> {
     .map(found => Neighbors { from: queue[found.position - 1], to: queue[found.position] })
 }
 
-type Search { ahead: Ahead, demands: [Demand], referee: Referee }
+type Search { ahead: Ahead, demands: [Demand], stretches: List<Stretch>, referee: Referee }
 
 // The merge as it would be if the dropped demands had never been made.
 data Trial { is_dropped: List<Bool>, is_kept: List<Bool>, violations: List<Neighbors> }
@@ -86,9 +92,10 @@ fn Search.droppable(self, trial: Trial) -> List<Int> {
 
 // Returns none if no one drop ends the violation.
 fn Search.drop_one(edit self, now: Trial, violation: Neighbors) -> Trial? {
+  stretch = @stretch_around(now, violation)
   var best: Trial? = none
   for at in @droppable(now) {
-    if not now.is_kept[at] { continue }
+    if not now.is_kept[at] or not stretch.overlaps(@stretches[at]) { continue }
     trial = @toggle(now, at)
     if trial.violations.has(violation) { continue }
     if best is some(older) and older.violations.size <= trial.violations.size { continue }
@@ -97,6 +104,38 @@ fn Search.drop_one(edit self, now: Trial, violation: Neighbors) -> Trial? {
   }
 
   best
+}
+
+// A part of the original queue, including both ends.
+data Stretch { first: Slab, last: Slab }
+
+fn Stretch.overlaps(self, other: Stretch) -> Bool { @first <= other.last and other.first <= @last }
+
+fn stretch_between(slabs: [Slab]) -> Stretch {
+  Stretch { first: slabs.min() else panic("no slabs"), last: slabs.max() else panic("no slabs") }
+}
+
+fn stretch_of(rule: Rule) -> Stretch {
+  match rule {
+    :before(first, second) => stretch_between([first, second])
+    :together(batch) => stretch_between(batch)
+    :next(batch) => Stretch { ..stretch_between(batch), first: 0 }
+  }
+}
+
+// The shortest stretch that has the violation's slabs, and that no demand reaches out of. No slab
+// can move into it or out of it, so no drop outside it can end the violation.
+fn Search.stretch_around(self, trial: Trial, violation: Neighbors) -> Stretch {
+  var stretch = stretch_between([violation.from, violation.to])
+  loop {
+    was = stretch
+    for at, other in @stretches {
+      if trial.is_dropped[at] or not stretch.overlaps(other) { continue }
+      stretch = stretch_between([stretch.first, stretch.last, other.first, other.last])
+    }
+
+    if stretch == was { return stretch }
+  }
 }
 
 // Drops the oldest demands until the violation isn't avoidable, as it can't be once only forced

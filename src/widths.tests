@@ -198,6 +198,22 @@ test "every node drops what the model does, whatever it has heard" (seed: u64) {
   }
 }
 
+// Most of these can't reach a given violation, and the search doesn't try those.
+test "requests among nearby slabs are dropped as the model drops them" (seed: u64) {
+  var rng = random.new(seed)
+  slabs = first_slabs(20)
+  var shift = Shift { nodes: [node.recover(mill, uneven_plant(edit rng, slabs.size), 1, [])] }
+  for _ in 0..3 {
+    for _ in 0..6 {
+      from = rng.below(slabs.size - 4)
+      request = random_request(edit rng, slabs[from..from + 5])
+      _ = shift.nodes[mill].submit(request, request is not :cancel(_) and rng.chance(0.15))
+    }
+
+    for _ in 0..rng.between(1, 3) { shift.start() }
+  }
+}
+
 test "left alone, the mill rolls a queue that has no violation ahead as it is" (seed: u64) {
   var rng = random.new(seed)
   for _ in 0..10 {
