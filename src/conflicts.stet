@@ -69,10 +69,12 @@ pub fn Referee.new(take rules: List<Rule>) -> Referee {
 
 // Keeps what `settle` would if it were only given the rules that aren't left out.
 pub fn Referee.settle(edit self, slabs: [Slab], is_left_out: [Bool]) -> Ruling {
+  claim result.is_kept.size == is_left_out.size
+
   loop {
     var is_kept = List<Bool>(), kept = List<Int>()
-    for at, lost_to in @defeats {
-      is_kept.push(not is_left_out[at] and not lost_to.any(set => set.all(rival => is_kept[rival])))
+    for at, is_out in is_left_out {
+      is_kept.push(not is_out and not @defeats[at].any(set => set.all(rival => is_kept[rival])))
       if is_kept[at] { kept.push(at) }
     }
 

@@ -9,6 +9,10 @@ pub spec fn precedes(queue: [Slab], first: Slab, second: Slab) -> Bool {
   }
 }
 
+pub spec fn are_neighbors(queue: [Slab], first: Slab, second: Slab) -> Bool {
+  any at in 1..queue.size { queue[at - 1] == first and queue[at] == second }
+}
+
 // No other slab lies between two of the batch's.
 pub spec fn is_unbroken(queue: [Slab], batch: [Slab]) -> Bool {
   every k in 0..queue.size {

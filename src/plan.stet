@@ -4,9 +4,9 @@ part proofs/plan
 import ./conflicts
 import ./facts { Edit, EditId, Fact, Reason, Start }
 import ./history { History, is_newest_first }
-import ./meaning { bears_out, explains }
+import ./meaning { are_neighbors, bears_out, explains }
 import ./order { Rule }
-import ./plant { Neighbors, Slab }
+import ./plant { Neighbors, Plant, Slab, is_too_steep }
 import ./salvage { Outcome, Progress, Remainder }
 import ./widths { Ahead, Demand }
 
@@ -57,6 +57,24 @@ pub fn merge(known: History) -> Plan {
     if entry.is_closed { was_closed(known, entry.change.id) }
   }
 
+  // It stays closed unless it has come true, whatever else has been edited.
+  claim every entry in result.entries {
+    if was_closed(known, entry.change.id) { entry.is_closed or entry.remainder.has_come_true() }
+  }
+
+  claim every entry in result.entries {
+    if entry.too_steep is not none { can_be_too_steep(known.site.value, entry.change) }
+  }
+
+  // With `enforce`, any violation ahead of the mill would be there without the unforced requests.
+  claim if known.site.limits.is_enforced {
+    every at in max(1, result.started_count)..result.queue.size {
+      if is_too_steep(known.site.value, result.queue, at) {
+        are_neighbors(result.forced_queue(), result.queue[at - 1], result.queue[at])
+      }
+    }
+  }
+
   progress = progress_of(known)
   waiting = waiting_slabs(known.site.slabs.size, progress)
   started = known.started()
@@ -68,7 +86,40 @@ pub fn merge(known: History) -> Plan {
   queue = started + ordered
   prove queue[progress.started.size..] == rest and every slab in rest { progress.is_waiting(slab) }
   proof verdicts_hold(known, progress, entries, queue)
-  Plan { queue, started_count: known.starts.size, entries }
+  merged = Plan { queue, started_count: known.starts.size, entries }
+  if known.site.limits.is_enforced and merged.has_avoidable_violation(known.site.value) {
+    panic("the queue has an avoidable violation")
+  }
+
+  merged
+}
+
+// The search for what to drop only proposes, and this has the last word.
+fn Plan.has_avoidable_violation(self, site: Plant) -> Bool {
+  claim if not result {
+    every at in max(1, @started_count)..@queue.size {
+      if is_too_steep(site, @queue, at) {
+        are_neighbors(@forced_queue(), @queue[at - 1], @queue[at])
+      }
+    }
+  }
+
+  forced = @forced_queue()
+  for found in site.width_violations(@queue) {
+    if found.position < @started_count { continue }
+    at = forced.find(@queue[found.position - 1]) else panic("both queues have the same slabs")
+    if forced.get(at + 1) != @queue[found.position] { return true }
+  }
+
+  false
+}
+
+// The queue that's given by just the starts, the cancellations and the kept forced requests.
+fn Plan.forced_queue(self) -> List<Slab> {
+  rules = @entries.filter(entry => entry.change.is_forced).filter_map(entry => entry.kept_rule())
+  waiting = order.arrange(@queue[@started_count..].sorted(), rules)
+    else panic("the kept rules contradict each other")
+  @queue[..@started_count] + waiting
 }
 
 spec fn cancels(edits: [Edit], slab: Slab) -> Bool {
@@ -148,16 +199,22 @@ fn judge(known: History, progress: Progress, ahead: Ahead) -> List<Entry> {
     if entry.is_closed { was_closed(known, entry.change.id) }
   }
 
+  claim every entry in result {
+    if was_closed(known, entry.change.id) { entry.is_closed or entry.remainder.has_come_true() }
+  }
+
+  claim every entry in result {
+    if entry.too_steep is not none { can_be_too_steep(ahead.site, entry.change) }
+  }
+
   closed = Map.of_pairs(known.starts.flat_map(start => start.closed))
   var entries = known.newest_first().map(change => entry_for(change, progress, closed))
 
-  fates = widths.settle(ahead, entries.filter_map(entry => entry.demand()))
-  var next = 0
-  for edit entry in entries {
-    if entry.remainder.rule is none { continue }
-    entry.has_lost = fates[next] is not :kept
-    if fates[next] is :too_steep(violation) { entry.too_steep = violation }
-    next += 1
+  open = List.filled_by(entries.size, at => at).filter(at => entries[at].remainder.rule is not none)
+  for i, fate in widths.settle(ahead, open.map(at => entries[at].demand())) {
+    edit entry = entries[open[i]]
+    entry.has_lost = fate is not :kept
+    if fate is :too_steep(violation) { entry.too_steep = violation }
   }
 
   entries
@@ -173,19 +230,23 @@ fn entry_for(change: Edit, progress: Progress, closed: Map<EditId, Reason>) -> E
       and result.remainder == Remainder { outcome: :dropped(reason) }
   }
 
-  claim not result.has_lost
+  claim if closed.has(change.id) { result.is_closed or result.remainder.has_come_true() }
+  claim not result.has_lost and result.too_steep is none
+  claim if change.request is :cancel(_) { result.remainder.rule is none }
 
   left = progress.remainder(change.request)
-  has_come_true = left.outcome.is_granted() and left.rule is none
-  if not has_come_true and closed.get(change.id) is some(reason) {
+  if not left.has_come_true() and closed.get(change.id) is some(reason) {
     return Entry { change, remainder: Remainder { outcome: :dropped(reason) }, is_closed: true }
   }
 
   Entry { change, remainder: left }
 }
 
-fn Entry.demand(self) -> Demand? {
-  Demand { rule: try @remainder.rule, is_forced: @change.is_forced }
+fn Entry.demand(self) -> Demand {
+  Demand {
+    rule: @remainder.rule else panic("only a rule is a demand"),
+    is_forced: @change.is_forced,
+  }
 }
 
 fn Entry.kept_rule(self) -> Rule? {
@@ -253,6 +314,15 @@ pub fn Plan.next_start(self) -> Start? {
   // It only closes requests that it has dropped, and it blames only newer winners or a split batch.
   claim if result is some(start) {
     every closing in start.closed { @can_close(closing.0, closing.1) }
+  }
+
+  // It closes every request that it has dropped for width.
+  claim if result is some(start) {
+    every entry in @entries {
+      if entry.has_lost and entry.too_steep is not none {
+        any closing in start.closed { closing.0 == entry.change.id }
+      }
+    }
   }
 
   slab = try @queue.get(@started_count)

@@ -44,7 +44,7 @@ pub fn Plant.width_violations(self, queue: [Slab]) -> List<Violation> {
 
 spec fn width_at(plant: Plant, queue: [Slab], at: Int) -> Int { plant.slabs[queue[at]].width }
 
-spec fn is_too_steep(plant: Plant, queue: [Slab], at: Int) -> Bool {
+pub spec fn is_too_steep(plant: Plant, queue: [Slab], at: Int) -> Bool {
   previous = width_at(plant, queue, at - 1)
   not (previous - plant.limits.narrow
     <= width_at(plant, queue, at)

@@ -19,6 +19,9 @@ pub fn Outcome.is_granted(self) -> Bool { self is :kept | :salvaged(:canceled(_)
 pub data Remainder { outcome: Outcome, rule: Rule? = none }
   where rule is none or outcome is not :dropped(_)
 
+// The request is granted however the waiting slabs are ordered.
+pub fn Remainder.has_come_true(self) -> Bool { @outcome.is_granted() and @rule is none }
+
 // `started` has each started slab's position in the queue. None of those is in `canceled`.
 pub data Progress { started: Map<Slab, Int>, canceled: Set<Slab> }
 
@@ -71,6 +74,7 @@ pub fn Progress.remainder(self, request: Request) -> Remainder {
   proved require if request is :cancel(slab) { not @is_waiting(slab) }
   claim @is_enough(result, request)
   claim @accounts_for(result.outcome, request)
+  claim if request is :cancel(_) { result.rule is none }
 
   match request {
     :before(first, second) => @remainder_of_before(first, second)

@@ -16,6 +16,11 @@ pub data Ahead { site: read Plant, last_started: Slab?, waiting: [Slab] }
 
 // What becomes of each demand, where each outranks those after it.
 pub fn settle(ahead: Ahead, demands: [Demand]) -> List<Fate> {
+  claim result.size == demands.size
+  claim every at, fate in result {
+    if fate is :too_steep(_) { ahead.site.limits.is_enforced and not demands[at].is_forced }
+  }
+
   rules = demands.map(demand => demand.rule)
   is_kept = conflicts.settle(rules)
   if not ahead.site.limits.is_enforced { return is_kept.map(each => by_rank(each)) }
@@ -34,6 +39,8 @@ pub fn settle(ahead: Ahead, demands: [Demand]) -> List<Fate> {
   }
 
   while search.avoidable(trial).first() is some(violation) {
+    invariant trial.spares_the_forced(demands) and search.demands == demands
+
     trial = search.drop_one(trial, violation) else search.drop_several(trial, violation)
   }
 
@@ -56,6 +63,12 @@ type Search { ahead: Ahead, demands: [Demand], stretches: List<Stretch>, referee
 // The merge as it would be if the dropped demands had never been made.
 data Trial { is_dropped: List<Bool>, is_kept: List<Bool>, violations: List<Neighbors> }
 
+spec fn Trial.spares_the_forced(self, demands: [Demand]) -> Bool {
+  @is_dropped.size == demands.size
+    and @is_kept.size == demands.size
+    and every at, demand in demands { not (demand.is_forced and @is_dropped[at]) }
+}
+
 fn Trial.fates(self, reasons: Map<Int, Neighbors>) -> List<Fate> {
   List.filled_by(@is_kept.size, at => match reasons.get(at) {
     some(violation) => Fate.too_steep(violation)
@@ -65,6 +78,10 @@ fn Trial.fates(self, reasons: Map<Int, Neighbors>) -> List<Fate> {
 
 // The same trial, but with the demand at `at` dropped, or brought back if it was dropped.
 fn Search.toggle(edit self, trial: Trial, at: Int) -> Trial {
+  proved require trial.spares_the_forced(@demands)
+  proved require 0 <= at < @demands.size and not @demands[at].is_forced
+  claim result.spares_the_forced(@demands)
+
   var is_dropped = copy trial.is_dropped
   is_dropped[at] = not is_dropped[at]
   ruling = @referee.settle(@ahead.waiting, is_dropped)
@@ -87,11 +104,16 @@ fn Search.avoidable(self, trial: Trial) -> List<Neighbors> {
 
 // The demands that could be dropped next, oldest first. Some of them may be overruled for now.
 fn Search.droppable(self, trial: Trial) -> List<Int> {
+  claim every at in result { 0 <= at < @demands.size and not @demands[at].is_forced }
+
   @positions().filter(at => not @demands[at].is_forced and not trial.is_dropped[at]).reversed()
 }
 
 // Returns none if no one drop ends the violation.
 fn Search.drop_one(edit self, now: Trial, violation: Neighbors) -> Trial? {
+  proved require now.spares_the_forced(@demands)
+  claim if result is some(chosen) { chosen.spares_the_forced(@demands) }
+
   stretch = @stretch_around(now, violation)
   var best: Trial? = none
   for at in @droppable(now) {
@@ -141,6 +163,9 @@ fn Search.stretch_around(self, trial: Trial, violation: Neighbors) -> Stretch {
 // Drops the oldest demands until the violation isn't avoidable, as it can't be once only forced
 // ones are left. Then it takes back those that made no difference.
 fn Search.drop_several(edit self, take trial: Trial, violation: Neighbors) -> Trial {
+  proved require trial.spares_the_forced(@demands)
+  claim result.spares_the_forced(@demands)
+
   var suspects = List<Int>()
   for at in @droppable(trial) {
     suspects.push(at)
@@ -159,6 +184,12 @@ fn Search.drop_several(edit self, take trial: Trial, violation: Neighbors) -> Tr
 // Brings back each demand that's safe, newest first. That can make another one safe, or change its
 // reason, so the reasons come from a round in which none came back.
 fn Search.bring_back(edit self, take trial: Trial) -> List<Fate> {
+  proved require trial.spares_the_forced(@demands)
+  claim result.size == @demands.size
+  claim every at, fate in result {
+    if fate is :too_steep(_) { not @demands[at].is_forced }
+  }
+
   loop {
     dropped = @positions().filter(at => trial.is_dropped[at])
     var reasons = Map<Int, Neighbors>()

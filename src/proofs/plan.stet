@@ -21,7 +21,8 @@ pub proof fn each_edit_gets_one_verdict(known: History, change: Edit) {
   if merge(known) returns merged { prove edits_of(merged.entries).all_distinct(each => each) }
 }
 
-// Each reason is true of the queue, or else names only newer edits that aren't dropped. This leaves
+// Each reason is true of the queue, or names only newer edits that aren't dropped, or else is a
+// drop for width, which takes `enforce` and an unforced put or batch. This leaves
 // out the requests that the mill has closed, whose reasons were true of its queue at the time.
 pub proof fn reasons_are_true(known: History, merged: Plan, verdicts: List<Verdict>, at: Size) {
   require merged == merge(known), verdicts == merged.verdicts()
@@ -31,12 +32,22 @@ pub proof fn reasons_are_true(known: History, merged: Plan, verdicts: List<Verdi
     merged.started_count,
     verdicts[at].change.request,
     verdicts[at].outcome,
-  ) or blames_newer_winners(verdicts, verdicts[at])
+  )
+    or blames_newer_winners(verdicts, verdicts[at])
+    or is_rightly_too_steep(known.site.value, verdicts[at])
 
   spec last = verdicts.size - 1
   prove every i, entry in merged.entries {
     verdicts[last - i].change == entry.change and merged.is_fair(i, verdicts[last - i].outcome)
   }
+}
+
+spec fn is_rightly_too_steep(site: Plant, loser: Verdict) -> Bool {
+  loser.outcome is :dropped(:too_steep(_)) and can_be_too_steep(site, loser.change)
+}
+
+spec fn can_be_too_steep(site: Plant, change: Edit) -> Bool {
+  site.limits.is_enforced and not change.is_forced and change.request is not :cancel(_)
 }
 
 spec fn blames_newer_winners(verdicts: [Verdict], loser: Verdict) -> Bool {
