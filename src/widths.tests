@@ -6,7 +6,7 @@ import ./history { History }
 import ./models { first_slabs, grants, random_request, uneven_plant }
 import ./node { Node }
 import ./plan { Plan }
-import ./plant { Limits }
+import ./plant { Limits, SlabDetails }
 import ./salvage { Outcome }
 
 type Model { known: History }
@@ -212,6 +212,22 @@ test "requests among nearby slabs are dropped as the model drops them" (seed: u6
 
     for _ in 0..rng.between(1, 3) { shift.start() }
   }
+}
+
+// The mill starts some slabs, and then hears the requests, and a last one that puts 7 just after 5,
+// which is too steep. Returns the numbers of those that are dropped for width.
+fn dropped_after(start_count: Int, requests: [Request]) -> List<Int> {
+  slabs = [100, 100, 100, 100, 110, 120, 110, 100].map(width => SlabDetails { name: "", width })
+  site = Frozen.of(Plant { slabs, limits: Limits { widen: 10, narrow: 10, is_enforced: true } })
+  var shift = Shift { nodes: [node.recover(mill, site, 1, [])] }
+  for _ in 0..start_count { shift.start() }
+  for request in requests + [:before(7, 6)] { _ = shift.nodes[mill].submit(request) }
+  shift.check(mill).map(id => id.number)
+}
+
+test "a distant drop can end a violation, by letting an overruled request come back" {
+  expect dropped_after(0, [:together([0, 2, 7]), :before(0, 1), :before(1, 2)]) == [2]
+  expect dropped_after(1, [:together([0, 7]), :together([0, 2])]) == [2]
 }
 
 test "left alone, the mill rolls a queue that has no violation ahead as it is" (seed: u64) {
