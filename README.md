@@ -70,6 +70,10 @@ worked out from the known facts alone (src/plan.stet):
    (src/conflicts.stet).
 4. The waiting slabs keep their original order, except where a request moves them (src/order.stet,
    src/overlaps.stet).
+5. With `enforce`, requests are dropped until no avoidable violation is left, and steps 3 and 4 go on
+   without them (src/widths.stet). A violation is avoidable if its second slab is waiting, and it
+   wouldn't be there with just the starts, the cancellations and the kept forced requests. Each start
+   records what the mill has dropped for width, which makes that final. NOTES.md has the exact rules.
 
 "Newer" goes by a Lamport clock, so an edit beats any that its author had heard of. Between edits
 made in ignorance of each other, the one with the longer chain of edits behind it wins, and a tie
@@ -80,6 +84,11 @@ each take about three seconds if each request is about nearby slabs. It's much s
 requests are all tangled together. 1,000 that pick their slabs from the whole queue take a minute,
 and ordering 400 slabs twice, in two unrelated ways, takes up to half a minute. For those, twice the
 size takes about eight times as long.
+
+With `enforce`, a shift of 200 slabs and 200 edits takes about a second, even if most of the edits
+have to be dropped at once. Each `show` pays that again, until a start makes the drops final. 1,000
+of each take 10 to 15 seconds if each request is about nearby slabs. Tangles are slower here too: 500
+requests that pick their slabs from the whole queue, or 200 nested batches, take about 20 seconds.
 
 ## What's proved
 These hold of every call that returns. It isn't proved that a node never panics. The proofs stop at
@@ -101,8 +110,11 @@ the plan, so reading a scenario and printing the report are only tested.
   then all of the batch that follows that slab is back to back.
 - A slab that's called canceled is one of the request's, and isn't in the queue. An overruled request
   blames only newer edits that are kept, or late batches whose rest stays together.
-- Those two points leave out the requests that the mill dropped and then rolled past, which keep the
-  reason that it had then.
+- Only an unforced put or batch is dropped for width, and only with `enforce`.
+- Those three points leave out the requests that a start has closed, which keep the reason that the
+  mill had then. Those are the ones that it had overruled and rolled past, or dropped for width.
+- A start closes every request that the mill has dropped for width. On a node that knows of the
+  start, a closed request stays dropped unless it's granted however the waiting slabs are ordered.
 
 **Agreement** (src/history.stet, src/cluster.stet)
 - No two edits in a history tie in rank, and a new edit outranks all that its author had heard of.
@@ -121,6 +133,9 @@ the plan, so reading a scenario and printing the report are only tested.
 ## What's checked at run time
 If one of these fails, the program panics.
 - Each merge checks that the waiting slabs obey what's left of every kept request.
+- With `enforce`, each merge checks that its queue has no avoidable violation. It's proved that the
+  check is never skipped, and that it misses no violation ahead of the mill. Working out the queue of
+  forced requests that it compares with is only tested.
 - Before a node takes in a fact, it checks that a request names real slabs and none twice, or that a
   start is of a real slab that hasn't started. Recovery checks that the journal is in order.
 - Each run checks that all the nodes end up knowing the same facts, and so have the same report.
@@ -128,14 +143,20 @@ If one of these fails, the program panics.
 ## What's only tested
 - A request is only overruled if no order could satisfy it along with the newer ones, and the edits
   that it blames are enough to rule it out, with none to spare. A batch that has lost slabs to a
-  cancellation or a split isn't given up while the rest could stay together. A request that the mill
-  rolled past keeps its reason. These are compared with trying every order of a few slabs, with three
-  planners and a mill that each know only some edits.
+  cancellation or a split isn't given up while the rest could stay together, unless it's dropped for
+  width. A request that the mill rolled past keeps its reason. These are compared with trying every
+  order of a few slabs, with three planners and a mill that each know only some edits.
+- Which requests are dropped for width, that none stays dropped needlessly, and the reason that each
+  is given and keeps. These are compared with a slow model of the rules, on nodes that each know only
+  some edits.
+- With `enforce`, if the mill's queue has no violation ahead and it hears of no new edit, it rolls
+  exactly that queue.
 - The mill starts the first waiting slab of its queue, whenever there is one.
 - Waiting slabs leave their original order only where a request makes them: no two neighbors could
   be put back, and requests that the original order already satisfies move nothing. Unless batches
   partly overlap, each slab in turn goes as early as it can.
 - Under loss, repeats, delays, outages, crashes and half-finished saves, every node can recover, and
   they all come to hear everything.
-- Starting a slab doesn't reshuffle the others, or make a request that the mill knew of late.
+- Without `enforce`, starting a slab doesn't reshuffle the others, or make a request that the mill
+  knew of late. With it, a start can make a violation avoidable, and so cause a drop.
 - Reading scenarios, and printing the queue, the violations and the reasons.

@@ -28,7 +28,7 @@ pub type Plan {
 data Entry {
   change: Edit,
   remainder: Remainder,
-  is_closed: Bool = false,       // Its outcome is the one that the mill recorded as it rolled past.
+  is_closed: Bool = false,       // Its outcome is the one that the mill recorded with a start.
   has_lost: Bool = false,        // Its rule is overruled, or dropped for width.
   too_steep: Neighbors? = none,  // The violation that it's dropped for.
 }

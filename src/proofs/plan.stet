@@ -22,8 +22,8 @@ pub proof fn each_edit_gets_one_verdict(known: History, change: Edit) {
 }
 
 // Each reason is true of the queue, or names only newer edits that aren't dropped, or else is a
-// drop for width, which takes `enforce` and an unforced put or batch. This leaves
-// out the requests that the mill has closed, whose reasons were true of its queue at the time.
+// drop for width, which takes `enforce` and an unforced put or batch. This leaves out the requests
+// that the mill has closed, whose reasons were true of its queue at the time.
 pub proof fn reasons_are_true(known: History, merged: Plan, verdicts: List<Verdict>, at: Size) {
   require merged == merge(known), verdicts == merged.verdicts()
   require at < verdicts.size and not was_closed(known, verdicts[at].change.id)
