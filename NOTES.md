@@ -1,25 +1,20 @@
 # Notes
 
 ## Open questions about the spec
-- **Which requests go when no single one would end a violation?** The ticket says "as many as it
-  takes". Here they're dropped oldest first until it ends, and then those that made no difference
-  come back.
-- **If only one of two needlessly dropped requests can come back, which does?** Here the newer is
-  tried first.
-- **Has a violation ended if it stays, but is no longer avoidable?** That can happen when a drop lets
-  a forced request come back. Here it hasn't, so a request whose removal really ends it goes first.
-- **When has the mill rolled a dropped request "as asked"?** Here it's as soon as the starts leave no
-  other way: for `put A before B` when A starts ahead of B, and for a batch when its last slab starts.
-- **Should a start be able to make a violation avoidable?** By the ticket's definition it can. If X to
-  Y is too steep in the original queue, and a request brings both forward, it's unavoidable until X
-  starts. Then Y is no longer next without the request, so that's dropped, even if the change from X
-  to the slab that follows instead is steeper.
+- **Where does a canceled slab return to, if the mill has rolled past its place?** Started slabs
+  can't move (rule 1), so here it goes next, unless a request moves it. That can give a width
+  violation. It's unavoidable by the definition below, so the mill rolls it even with `enforce`.
+- **Does a withdrawal bring back a request whose drop a start has made final?** The ticket says that
+  requests which the edit had spoiled come back, but the earlier one said that a start makes a drop
+  for width final. Here it stays final, even if the withdrawn edit caused it. The planner may ask again.
+- **Should a withdrawal be called late if the mill has already rolled the edit?** The ticket makes no
+  exception, so here the edit is listed as withdrawn and the withdrawal as kept, though nothing moves.
 
 ## Settled by the owner
 - Of two contradictory requests, the newer wins, so a planner can change their mind by asking again.
 - Width violations are reported, and never stop the mill. They only drop requests with `enforce`.
 - A batch has no order: its slabs roll back to back, in any order.
-- Planners can't add slabs, or undo a cancellation.
+- Planners can't add slabs. They can undo a cancellation of their own, by withdrawing it.
 - A request that the mill has rolled past keeps the mill's reason, even if an edit that the mill
   hadn't heard of later overrules or cancels the rivals that it blames. So a report can say
   "overruled by" an edit that it also lists as dropped.
@@ -29,21 +24,32 @@
 - Nodes share no clock, so ann's third edit beats bob's first if neither had heard of the other's,
   even if his came hours later.
 - A shift of 1,000 slabs is long enough, and heavily tangled requests may be slow.
+- When no single drop would end a violation, requests are dropped oldest first until it ends, and then
+  those that made no difference come back.
+- If only one of two needlessly dropped requests can come back, the newer is tried first.
+- A violation that stays, but is no longer avoidable, hasn't ended. So a request whose removal really
+  ends it goes first.
+- The mill has rolled a dropped request "as asked" as soon as the starts leave no other way: for
+  `put A before B` when A starts ahead of B, and for a batch when its last slab starts.
+- A start can make a violation avoidable. If X to Y is too steep in the original queue, and a request
+  brings both forward, it's dropped once X starts, even if the change that follows instead is steeper.
 
 ## Rules that must always hold
 1. Once a node knows that a slab has started, that slab stays where it is, whatever is edited and
    whatever crashes.
-2. Every slab that isn't canceled is in the queue exactly once, and a canceled one isn't in it.
+2. Every slab that isn't canceled is in the queue exactly once, and a canceled one isn't in it. A
+   cancellation that's withdrawn doesn't count.
 3. Nodes that have heard the same things show the same queue and the same dropped requests, and
    once the network works again, they all hear everything.
 4. Every request is either carried out or reported with its reason. None is dropped if it could be
-   carried out along with the newer ones that were kept, in full or in part, except that with
-   `enforce` it can be dropped for width.
+   carried out along with the newer ones that were kept, in full or in part, except that it can
+   be withdrawn, and with `enforce` it can be dropped for width.
 5. An edit that a node has accepted is never lost.
 6. Every width change beyond the plant's limits is reported, and no other is.
 7. With `enforce`, no node's queue ever has an avoidable violation, so the mill never rolls one.
 8. If the mill's queue has no violation ahead, and the mill learns of no new edit, it rolls exactly
    that queue.
+9. A withdrawal takes back only the edit that it names. Another edit that asks the same still counts.
 
 ## Other rules
 - "Put A before B" brings A forward, with whatever has to go with it, and doesn't send B back. Slabs
@@ -63,6 +69,19 @@
 - Width changes between slabs that have both started are reported too, and marked as such.
 - A forced request ranks as usual, and can be late or overruled. The report shows `force` wherever it
   quotes one. Only `put` and `batch` can be forced, with or without `enforce`.
+
+Withdrawals:
+- A node can withdraw its own put, batch or cancellation, forced or not. The withdrawal is an edit too,
+  with the node's next number. Other edits keep their numbers and ranks.
+- The waiting slabs go where they'd be without the withdrawn edit, and requests that it had overruled
+  or spoiled come back. With `enforce`, one that was only safe along with it is dropped for width.
+- A request can't come back once the mill has rolled past it. If it was overruled, it keeps that
+  reason, and may name a withdrawn edit. If it had lost a slab to the cancellation, it's now late.
+- A withdrawn edit is always listed as withdrawn, under "Edits dropped for other reasons", even if it
+  was late, overruled or dropped for width. The withdrawal is always listed as kept.
+- A withdrawal is refused, and uses no number, if the node has made no such edit yet, or it's already
+  withdrawn, or is itself a withdrawal. A node that's down only says that it's down.
+- A number above 2^56 is bad input after `withdraw`, as it is anywhere in a scenario.
 
 With `enforce`:
 - A violation is *avoidable* if its second slab hasn't started, and the same two slabs wouldn't be
