@@ -9,12 +9,14 @@ pub type Request =
   | before(Slab, Slab)    // Roll the first at some time before the second.
   | together(List<Slab>)  // Roll these back to back, in any order.
   | cancel(Slab)
+  | withdraw(number: Int)  // Take back the same author's edit with this number.
 
 pub spec fn Request.slabs(self) -> [Slab] {
   match self {
     :before(first, second) => [first, second]
     :together(batch) => batch
     :cancel(slab) => [slab]
+    :withdraw(_) => []
   }
 }
 
@@ -30,6 +32,7 @@ pub fn Request.is_valid(self, slab_count: Size) -> Bool {
     :before(first, second) => first != second and max(first, second) < slab_count
     :together(batch) => batch.all(slab => slab < slab_count) and are_distinct(batch)
     :cancel(slab) => slab < slab_count
+    :withdraw(_) => true
   }
 }
 
@@ -61,12 +64,17 @@ pub spec fn Edit.outranks(self, other: Edit) -> Bool {
   @id.number > other.id.number
 }
 
+pub spec fn Edit.withdraws(self, id: EditId) -> Bool {
+  @id.author == id.author and @request == :withdraw(id.number)
+}
+
 // Why a request isn't carried out in full.
 pub type Reason =
   | too_late(Slab)  // The mill had already started this slab, or last split the batch after it.
   | canceled(Slab)
   | overruled(List<EditId>)  // It contradicts these newer edits, taken together.
   | too_steep(Neighbors)     // It would break a width limit between these slabs.
+  | withdrawn(by: EditId)
 
 // The mill started `slab` at `position` in the queue. `closed` has the requests that it had already
 // dropped and has now rolled past, so that nobody takes them for ones that came too late. It also

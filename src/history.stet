@@ -176,6 +176,26 @@ pub fn History.next_edit(self, author: NodeId, request: Request, is_forced: Bool
   Edit { id, clock: @latest_clock + 1, request, is_forced }
 }
 
+pub spec fn History.is_withdrawn(self, id: EditId) -> Bool {
+  any made in @edits {
+    any change in made { change.withdraws(id) }
+  }
+}
+
+// For each edit that's withdrawn, the edit that withdrew it.
+pub fn History.withdrawals(self) -> Map<EditId, EditId> {
+  var withdrawals = Map<EditId, EditId>()
+  for made in @edits {
+    for change in made {
+      if change.request is :withdraw(number) {
+        withdrawals[EditId { author: change.id.author, number }] = change.id
+      }
+    }
+  }
+
+  withdrawals
+}
+
 pub fn History.newest_first(self) -> List<Edit> {
   // It has every known edit once, and no two of them tie.
   claim every change: Edit { result.has(change) == @has_edit(change) }

@@ -37,6 +37,7 @@ pub spec fn grants(queue: [Slab], request: Request) -> Bool {
     :before(first, second) => precedes(queue, first, second)
     :together(batch) => is_unbroken(queue, batch)
     :cancel(slab) => not queue.has(slab)
+    :withdraw(_) => true  // It asks nothing of the queue itself.
   }
 }
 
@@ -69,7 +70,8 @@ pub spec fn is_true(queue: [Slab], started_count: Int, request: Request, reason:
       queue.get(at) == slab and is_spoiled_at(queue, started_count, request, at)
     }
     :canceled(slab) => request.slabs().has(slab) and not queue.has(slab)
-    :overruled(_) | :too_steep(_) => false  // That takes other edits to show, and not just a queue.
+    // These take other edits to show, and not just a queue.
+    :overruled(_) | :too_steep(_) | :withdrawn(_) => false
   }
 }
 
@@ -83,5 +85,6 @@ pub spec fn is_spoiled_at(queue: [Slab], started_count: Int, request: Request, a
       and at + 1 < started_count
       and queue.get(at + 1) is some(next)
       and not batch.has(next)
+    :withdraw(_) => false
   }
 }

@@ -88,6 +88,7 @@ pub fn grants(queue: [Slab], request: Request) -> Bool {
       queue.has(first) and queue.has(second) and position(queue, first) < position(queue, second)
     :together(batch) => is_unbroken(queue, batch.filter(slab => queue.has(slab)))
     :cancel(slab) => not queue.has(slab)
+    :withdraw(_) => true
   }
 }
 

@@ -171,6 +171,7 @@ fn progress_of(known: History) -> Progress {
     started[start.slab] = at
   }
 
+  withdrawals = known.withdrawals()
   var canceled = Set<Slab>()
   for author, made in known.edits {
     for at, change in made {
@@ -181,7 +182,11 @@ fn progress_of(known: History) -> Progress {
               or any earlier in known.edits[..author] { cancels(earlier, slab) }))
       }
 
-      if change.request is :cancel(slab) and not started.has(slab) { canceled.add(slab) }
+      if change.request is :cancel(slab)
+          and not started.has(slab)
+          and not withdrawals.has(change.id) {
+        canceled.add(slab)
+      }
     }
   }
 
@@ -208,7 +213,11 @@ fn judge(known: History, progress: Progress, ahead: Ahead) -> List<Entry> {
   }
 
   closed = Map.of_pairs(known.starts.flat_map(start => start.closed))
-  var entries = known.newest_first().map(change => entry_for(change, progress, closed))
+  withdrawals = known.withdrawals()
+  var entries = known.newest_first().map(change => match withdrawals.get(change.id) {
+    some(by) => Entry { change, remainder: Remainder { outcome: :dropped(:withdrawn(by)) } }
+    none => entry_for(change, progress, closed)
+  })
 
   open = List.filled_by(entries.size, at => at).filter(at => entries[at].remainder.rule is not none)
   for i, fate in widths.settle(ahead, open.map(at => entries[at].demand())) {

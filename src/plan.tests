@@ -48,6 +48,49 @@ test "an overruled request comes back if its rival is dropped in time" {
   expect outcomes(known)[0] == :kept
 }
 
+test "a withdrawal brings back a canceled slab, and the requests that named it" {
+  var known = History(level_plant(3), 2)
+  _ = ask(edit known, :before(2, 1))
+  _ = ask(edit known, :cancel(2))
+  expect merge(known).queue == [0, 1]
+  by = ask(edit known, :withdraw(2))
+  expect merge(known).queue == [0, 2, 1]
+  expect outcomes(known) == [:kept, :dropped(:withdrawn(by)), :kept]
+}
+
+test "a slab that was canceled twice stays out until both are withdrawn" {
+  var known = History(level_plant(3), 2)
+  for _ in 0..2 { _ = ask(edit known, :cancel(1)) }
+  _ = ask(edit known, :withdraw(2))
+  expect merge(known).queue == [0, 2]
+  _ = ask(edit known, :withdraw(1))
+  expect merge(known).queue == [0, 1, 2]
+}
+
+test "a withdrawal moves no started slab, and what the mill rolled past keeps its reason" {
+  var known = History(level_plant(3), 2)
+  _ = ask(edit known, :before(0, 2))
+  rival = ask(edit known, :before(2, 0))
+  start_next(edit known)
+  by = ask(edit known, :withdraw(2))
+  expect merge(known).queue == [2, 0, 1]
+  expect outcomes(known) == [:dropped(:overruled([rival])), :dropped(:withdrawn(by)), :kept]
+
+  // That's unless it's withdrawn too.
+  second = ask(edit known, :withdraw(1))
+  expect outcomes(known)[0] == :dropped(:withdrawn(second))
+}
+
+test "a slab whose place has been rolled past returns as the next, and its requests are late" {
+  var known = History(level_plant(4), 2)
+  _ = ask(edit known, :before(0, 1))
+  _ = ask(edit known, :cancel(0))
+  for _ in 0..2 { start_next(edit known) }
+  by = ask(edit known, :withdraw(2))
+  expect merge(known).queue == [1, 2, 0, 3]
+  expect outcomes(known) == [:dropped(:too_late(1)), :dropped(:withdrawn(by)), :kept]
+}
+
 test "an empty queue has nothing to start" {
   expect merge(History(level_plant(0), 1)).next_start() is none
 }
@@ -89,6 +132,7 @@ test "each verdict is true of the queue, as trying every order shows" (seed: u64
       :dropped(:canceled(slab)) => expect not merged.queue.has(slab)
       :dropped(:too_late(slab)) => expect started.has(slab) and granting.is_empty()
       :dropped(:too_steep(_)) => panic("the limits aren't enforced")
+      :dropped(:withdrawn(_)) => panic("nothing was withdrawn")
       :dropped(:overruled(rivals)) => {
         expect not rivals.is_empty() and rivals.all(id => id.number > verdict.change.id.number)
         if not closed.has(verdict.change.id) { expect granting.is_empty() }

@@ -144,6 +144,7 @@ fn View.best_case(self, request: Request) -> BestCase {
     :cancel(slab) => BestCase {
       outcome: if @started.has(slab) { :dropped(:too_late(slab)) } else { :kept },
     }
+    :withdraw(_) => BestCase { outcome: :kept }
     :before(first, second) => if @first_canceled([first, second]) is some(slab) {
       BestCase { outcome: :dropped(:canceled(slab)) }
     } else if @allows([request]) {

@@ -101,6 +101,7 @@ fn Writer.reason(self, reason: Reason, request: Request) -> Text {
     }
     (:canceled(slab), _) => "{@name(slab)} is canceled"
     (:overruled(rivals), _) => "overruled by " + rivals.map(id => @label(id)).join(" with ")
+    (:withdrawn(by), _) => "withdrawn by {@label(by)}"
     (:too_steep(pair), _) => {
       (verb, amount) = @excess(@site.slabs[pair.to].width - @site.slabs[pair.from].width)
       "{@name(pair.from)} to {@name(pair.to)} would {verb} {amount}"
@@ -113,6 +114,7 @@ fn Writer.label(self, id: EditId) -> Text {
     :before(first, second) => "put {@name(first)} before {@name(second)}"
     :together(batch) => "batch {@names(batch, " ")}"
     :cancel(slab) => "cancel {@name(slab)}"
+    :withdraw(number) => "withdraw {number}"
   }
 
   force = if @edits[id].is_forced { "force " } else { "" }

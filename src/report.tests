@@ -65,6 +65,17 @@ test "a batch that was split twice promises only what follows the last split" {
   )
 }
 
+test "a withdrawn edit is listed as that, even if it was late" {
+  expect report_after(1, [:cancel(0), :withdraw(1)]).ends_with("""
+    Edits that came too late: none
+    Edits dropped for other reasons:
+      ann #1 (cancel A): withdrawn by ann #2 (withdraw 1)
+    Edits kept:
+      ann #2 (withdraw 1)
+
+    """)
+}
+
 test "an empty section says so" {
   cancels = List.filled_by(6, slab => Request.cancel(slab))
   text = report_after(0, cancels + [:together([1, 2])])
@@ -121,7 +132,8 @@ test "the report leaves out no slab, violation, edit or reason" (seed: u64) {
 fn expect_listed(text: Str, verdict: Verdict) {
   title = match verdict.outcome {
     :kept | :salvaged(:canceled(_)) => "Edits kept"
-    :dropped(:canceled(_) | :overruled(_) | :too_steep(_)) => "Edits dropped for other reasons"
+    :dropped(:canceled(_) | :overruled(_) | :too_steep(_) | :withdrawn(_)) =>
+      "Edits dropped for other reasons"
     else => "Edits that came too late"
   }
 
@@ -136,6 +148,8 @@ fn expect_listed(text: Str, verdict: Verdict) {
       :too_late(slab) => expect said.contains("had already") and said.contains("S{slab}")
       :canceled(slab) => expect said.contains("canceled") and said.contains("S{slab}")
       :too_steep(pair) => expect said.starts_with(": S{pair.from} to S{pair.to} would ")
+      :withdrawn(by) =>
+        expect said == ": withdrawn by ann #{by.number} (withdraw {verdict.change.id.number})"
       :overruled(rivals) => {
         expect said.starts_with(": overruled by ann #") and said.count("#") == rivals.size
         expect rivals.all(id => said.contains("#{id.number} ("))

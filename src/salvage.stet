@@ -82,6 +82,7 @@ pub fn Progress.remainder(self, request: Request) -> Remainder {
     :cancel(slab) => Remainder {
       outcome: if @started.has(slab) { :dropped(:too_late(slab)) } else { :kept },
     }
+    :withdraw(_) => Remainder { outcome: :kept }
   }
 }
 

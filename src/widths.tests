@@ -107,7 +107,7 @@ fn is_rolled_as_asked(merged: Plan, request: Request) -> Bool {
     :before(first, _) => started.has(first)
     :together(batch) => batch.count(slab => started.has(slab)) >= 2
       and batch.all(slab => started.has(slab) or not merged.queue.has(slab))
-    :cancel(_) => false
+    :cancel(_) | :withdraw(_) => false
   }
 }
 
