@@ -75,8 +75,9 @@ pub fn Cluster.new(site: Frozen<Plant>, node_count: Size, faults: Faults, seed: 
 pub fn Cluster.running(self, id: NodeId) -> read Node? { @machines[id].running }
 
 pub fn Cluster.submit(edit self, id: NodeId, request: Request, is_forced: Bool = false) {
-  // A running node accepts any edit, and has saved it by the time that it says so.
-  claim fails == ((old @machines)[id].running is none)
+  // A running node accepts any edit, unless it has nothing to withdraw, and has saved it by the
+  // time that it says so.
+  claim fails == (old @machines)[id].refuses(request)
   claim if succeeds {
     has_accepted((old @machines)[id], @machines[id], request, is_forced)
   }

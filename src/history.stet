@@ -149,6 +149,10 @@ pub fn History.learn(edit self, fact: Fact) -> Bool {
         panic("a request names only the plant's slabs, and none twice")
       }
 
+      if made.request is :withdraw(number) and not @can_withdraw(made.id.author, number) {
+        panic("a withdrawal names an earlier put, batch or cancellation that still stands")
+      }
+
       @edits[made.id.author].push(made)
       @latest_clock = max(@latest_clock, made.clock)
     }
@@ -180,6 +184,14 @@ pub spec fn History.is_withdrawn(self, id: EditId) -> Bool {
   any made in @edits {
     any change in made { change.withdraws(id) }
   }
+}
+
+// Whether `author` has made an edit with this number, which is neither withdrawn nor a withdrawal.
+pub fn History.can_withdraw(self, author: NodeId, number: Int) -> Bool {
+  made = @edits[author]
+  1 <= number <= made.size
+    and made[number - 1].request is not :withdraw(_)
+    and not made.any(change => change.request == :withdraw(number))
 }
 
 // For each edit that's withdrawn, the edit that withdrew it.

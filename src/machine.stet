@@ -52,6 +52,11 @@ pub fn Machine.new(id: NodeId, site: Frozen<Plant>, node_count: Size) -> Machine
   Machine { id, site, node_count, running: node.recover(id, site, node_count, []) }
 }
 
+pub spec fn Machine.refuses(self, request: Request) -> Bool {
+  up = @running else return true
+  up.refuses(request)
+}
+
 pub spec fn has_accepted(was: Machine, now: Machine, request: Request, is_forced: Bool) -> Bool {
   now.journal.last() is some(:edited(made))
     and now.journal == was.journal + [Fact.edited(made)]
@@ -62,7 +67,7 @@ pub spec fn has_accepted(was: Machine, now: Machine, request: Request, is_forced
 }
 
 pub fn Machine.submit(edit self, request: Request, is_forced: Bool) {
-  claim fails == (old @running is none)
+  claim fails == (old self).refuses(request)
   claim if succeeds {
     has_accepted(old self, self, request, is_forced)
   } else {

@@ -64,16 +64,30 @@ spec fn begins_with(queue: [Slab], starts: [Start]) -> Bool {
   starts.size <= queue.size and every at, start in starts { queue[at] == start.slab }
 }
 
-// Any valid request is accepted. One that can't be carried out is reported by the plan.
+pub data NothingToWithdraw { number: Int }
+
+pub spec fn Node.refuses(self, request: Request) -> Bool {
+  request is :withdraw(number) and not @known.can_withdraw(@id, number)
+}
+
+// Any valid put, batch or cancellation is accepted. One that can't be carried out is reported by
+// the plan.
 pub fn Node.submit(edit self, request: Request, is_forced: Bool = false) -> Fact {
-  claim has_learned(old @known, @known, [result])
-  claim result is :edited(made)
-    and made.request == request
-    and made.is_forced == is_forced
-    and made.id.author == @id
-    and every heard: Edit {
-      if (old @known).has_edit(heard) { made.outranks(heard) }
-    }
+  claim fails == (old self).refuses(request)
+  claim if succeeds { has_learned(old @known, @known, [result]) } else { @known == old @known }
+  claim if succeeds {
+    result is :edited(made)
+      and made.request == request
+      and made.is_forced == is_forced
+      and made.id.author == @id
+      and every heard: Edit {
+        if (old @known).has_edit(heard) { made.outranks(heard) }
+      }
+  }
+
+  if request is :withdraw(number) and not @known.can_withdraw(@id, number) {
+    fail NothingToWithdraw { number }
+  }
 
   @originate(:edited(@known.next_edit(@id, request, is_forced)))
 }

@@ -48,3 +48,16 @@ test "the mill stops when nothing is waiting" {
   expect mill.start_next() is :started(start) and start.slab == 1
   expect mill.start_next() is none
 }
+
+test "a node only withdraws an edit of its own that still stands, and a refusal uses no number" {
+  var mill = recover(0, level_plant(2), 2, []), ann = recover(1, level_plant(2), 2, [])
+  for _ in 0..3 { _ = mill.submit(:cancel(0)) }
+  _ = pull(edit ann, edit mill)
+  _ = ann.submit(:cancel(1))
+  _ = ann.submit(:withdraw(1))
+
+  was = copy ann
+  number = each(Int.min_value(), 0, 1, 2, 3, Int.max_value())
+  expect ann.submit(:withdraw(number)) fails NothingToWithdraw { .. }
+  expect ann == was
+}

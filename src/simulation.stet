@@ -1,6 +1,8 @@
 // Plays a scenario on a simulated cluster, and describes what happened.
 import ./cluster { Cluster, Faults }
 import ./facts { NodeId }
+import ./machine { NodeIsDown }
+import ./node { NothingToWithdraw }
 import ./report
 import ./scenario { Scenario, Step }
 
@@ -28,8 +30,12 @@ pub fn run(script: Scenario, faults: Faults, seed: u64) -> Text {
 // Returns what the step prints, which is usually nothing.
 fn play(edit nodes: Cluster, script: Scenario, step: Step) -> Text {
   match step.action {
-    :submit(id, request, is_forced) => nodes.submit(id, request, is_forced) catch _ {
-      return notice(step, "{script.node_names[id]} is down, so the edit wasn't accepted")
+    :submit(id, request, is_forced) => nodes.submit(id, request, is_forced) catch e {
+      name = script.node_names[id]
+      return notice(step, match e {
+        NodeIsDown(_) => "{name} is down, so the edit wasn't accepted"
+        NothingToWithdraw(missing) => "{name} has no edit #{missing.number} to withdraw"
+      })
     }
     :start(count) => for done in 0..count {
       has_started = nodes.start_next() catch _ {
