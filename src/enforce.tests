@@ -1,18 +1,6 @@
 // Whole scenarios about enforcing the width limits, run through the real main.
-import server/scenarios { CommandResult, run_command }
-import ./main
-
-// Slabs from A on, each 30 mm narrower than the one before.
-fn tapering(limits: Str, count: Size) -> Text {
-  slabs = List.filled_by(count, at => "slab {"ABCDEFGHI"[at..at + 1]} {1500 - 30 * at}\n")
-  "limits {limits}\n" + slabs.join("")
-}
-
-fn expect_output(input: Str, expected: Str) {
-  scenarios.run(main.main, autostart: false, files: [], () => {
-    expect run_command("", input: input) == CommandResult { stdout: expected }
-  })
-}
+import server/scenarios
+import ./commands { expect_output, output_of, tapering }
 
 test "a request that's dropped for width overrules nothing" with scenarios {
   events = """
@@ -270,15 +258,6 @@ test "what's forced or canceled is rolled, however steep" with scenarios {
 
     """
   expect_output(tapering("widen 50 narrow 100 enforce", 6) + events, expected)
-}
-
-fn output_of(input: Str) -> Text {
-  var output = ""
-  scenarios.run(main.main, autostart: false, files: [], () => {
-    output = run_command("", input: input).stdout
-  })
-
-  output
 }
 
 // The mill drops the batch and starts A, and then hears of an edit that would have made it safe.

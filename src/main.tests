@@ -86,6 +86,11 @@ test "bad input exits with 2" with scenarios {
       == CommandResult { exit_code: 2, stderr: "replan: \"x\": no such file or folder\n" }
     expect run_command("", input: two_slabs + "ann: cancel C")
       == CommandResult { exit_code: 2, stderr: "replan: line 5: there's no slab named C\n" }
+    expect run_command("", input: two_slabs + "ann: cancel A\nann: withdraw 0") == CommandResult {
+      exit_code: 2,
+      stderr: "replan: line 6: expected a whole number of 1 or more, and not 0\n",
+    }
+
     write_file("binary", [u8(255)])
     expect run_command("binary")
       == CommandResult { exit_code: 2, stderr: "replan: the scenario isn't UTF-8\n" }

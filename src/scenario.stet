@@ -117,7 +117,10 @@ fn Parser.request(self, words: [Str]) -> Request {
       :before(pair[0], pair[1])
     }
     ["batch", _, _, ..] => :together(@different_slabs(words[1..]))
-    else => fail expected("`put A before B`, `batch A B ...`, `cancel A` or `start [COUNT]`")
+    ["withdraw", word] => :withdraw(number(word, 1))
+    else => fail expected(
+      "`put A before B`, `batch A B ...`, `cancel A`, `withdraw N` or `start [COUNT]`"
+    )
   }
 }
 

@@ -18,6 +18,7 @@ test "a scenario with every kind of line" {
     show ann
     ann: force put A before B
     mill: force batch A B
+    ann: withdraw 2
     """
   parsed = parse(plant_lines + events)
   expect parsed.site == Plant {
@@ -41,6 +42,7 @@ test "a scenario with every kind of line" {
     :show(1),
     :submit(1, :before(0, 1), true),
     :submit(0, :together([0, 1]), true),
+    :submit(1, :withdraw(2), false),
   ]
 }
 
@@ -70,11 +72,17 @@ test complaint {
   "ann: force cancel A"        => "line 5: only `put` and `batch` can be forced"
   "mill: force start"          => "line 5: only `put` and `batch` can be forced"
   "ann: force force batch A B" => "line 5: only `put` and `batch` can be forced"
+  "ann: force withdraw 1"      => "line 5: only `put` and `batch` can be forced"
   "ann: force"                 => "line 5: only `put` and `batch` can be forced"
 }
 
 test "a line that fits no form is refused" {
   expect complaint(each("ann:", "ann: batch A", "ann: force batch A", "ann cancel A", "show"))
+    .starts_with("line 5: expected")
+}
+
+test "`withdraw` takes one whole number of 1 or more" {
+  expect complaint("ann: withdraw " + each("", "0", "-1", "+1", "1.0", "1 2", "A", "#1"))
     .starts_with("line 5: expected")
 }
 
