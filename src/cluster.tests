@@ -1,6 +1,8 @@
 import ./history { History }
 import ./machine { NodeIsDown }
-import ./models { first_slabs, grants, level_plant, random_request, uneven_plant }
+import ./models {
+  first_slabs, grants, level_plant, random_request, random_withdrawal, uneven_plant, withdrawal_of,
+}
 import ./plan
 
 fn Cluster.known(self, id: NodeId) -> History {
@@ -53,7 +55,16 @@ test "the same rules hold when the limits are enforced" (seed: u64) {
   check_stormy_shift(uneven_plant(edit rng, 8), seed)
 }
 
-fn check_stormy_shift(site: Frozen<Plant>, seed: u64) {
+test "the same rules hold when edits are withdrawn" (seed: u64) {
+  var rng = random.stream(seed, 2)
+  check_stormy_shift(
+    if rng.chance(0.5) { level_plant(8) } else { uneven_plant(edit rng, 8) },
+    seed,
+    0.4,
+  )
+}
+
+fn check_stormy_shift(site: Frozen<Plant>, seed: u64, withdrawal_chance: F64 = 0.0) {
   slabs = first_slabs(site.slabs.size)
   var rng = random.stream(seed, 1), cluster = Cluster(site, 4, stormy, seed)
   var accepted = List.filled(4, List<Request>()), rolled = List<Slab>()
@@ -63,7 +74,12 @@ fn check_stormy_shift(site: Frozen<Plant>, seed: u64) {
     is_up = cluster.running(id) is not none
     match rng.below(12) {
       0..=2 => if is_up {
-        request = random_request(edit rng, slabs)
+        var request = random_request(edit rng, slabs)
+        if rng.chance(withdrawal_chance)
+            and random_withdrawal(edit rng, cluster.known(id).edits[id]) is some(withdrawal) {
+          request = withdrawal
+        }
+
         cluster.submit(id, request)
         accepted[id].push(request)
       }
@@ -99,12 +115,13 @@ fn check_stormy_shift(site: Frozen<Plant>, seed: u64) {
 
 fn expect_sound(known: History, slabs: [Slab]) {
   shown = plan.merge(known)
-  requests = known.edits.flatten().map(made => made.request)
+  edits = known.edits.flatten()
+  standing = edits.filter(made => withdrawal_of(edits, made.id) is none).map(made => made.request)
   expect shown.queue.sorted()
-    == slabs.filter(slab => known.started().has(slab) or not requests.has(:cancel(slab)))
+    == slabs.filter(slab => known.started().has(slab) or not standing.has(:cancel(slab)))
 
   verdicts = shown.verdicts()
-  expect verdicts.size == requests.size
+  expect verdicts.size == edits.size
   for verdict in verdicts {
     if verdict.outcome is :kept { expect grants(shown.queue, verdict.change.request) }
     if verdict.outcome is :dropped(:overruled(rivals)) {

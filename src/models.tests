@@ -1,6 +1,6 @@
 // Slow, plain versions of the rules, which share no code with the program.
 import random { Rng }
-import ./facts { Request }
+import ./facts { Edit, EditId, Request }
 import ./order { Rule }
 import ./plant { Limits, Plant, Slab, SlabDetails }
 
@@ -79,6 +79,20 @@ pub fn random_request(edit rng: Rng, slabs: [Slab]) -> Request {
     5..=8 => :together(chosen)
     else => :cancel(chosen[0])
   }
+}
+
+// The edit among `edits` that takes back the one with this id, if there is one.
+pub fn withdrawal_of(edits: [Edit], id: EditId) -> EditId? {
+  edits.first_where(
+    other => other.id.author == id.author and other.request == :withdraw(id.number)
+  )?.id
+}
+
+// Withdraws one of a node's own edits. Returns none if none of them still stands.
+pub fn random_withdrawal(edit rng: Rng, own: [Edit]) -> Request? {
+  standing =
+    own.filter(made => made.request is not :withdraw(_) and withdrawal_of(own, made.id) is none)
+  :withdraw((try rng.choice(standing)).id.number)
 }
 
 // Whether a queue does what a request asks of the slabs that are in it.

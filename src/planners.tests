@@ -4,7 +4,7 @@ import random
 import ./facts { EditId, NodeId, Reason, Request, mill }
 import ./models {
   after_last_split, every_order, first_slabs, grants, level_plant, random_request,
-  with_neighbors_put_back,
+  random_withdrawal, with_neighbors_put_back, withdrawal_of,
 }
 import ./node { Node }
 import ./plant { Slab }
@@ -51,6 +51,7 @@ fn Shift.start(edit self) {
   now = View(@nodes[mill])
   expect now.queue == was.queue
   for verdict in verdicts {
+    if withdrawal_of(@nodes[mill].known.edits.flatten(), verdict.change.id) is not none { continue }
     goal = was.best_case(verdict.change.request).goal else continue
     if not now.allows([goal]) and not @rolled_past.has(verdict.change.id) {
       expect verdict.outcome is :dropped(_)
@@ -77,6 +78,11 @@ fn Shift.check(self, id: NodeId) {
 
   var possible = copy view.orders, winners = Map<EditId, Request>()
   for verdict in reverse verdicts {
+    if withdrawal_of(@nodes[id].known.edits.flatten(), verdict.change.id) is some(by) {
+      expect verdict.outcome == :dropped(:withdrawn(by))
+      continue
+    }
+
     best = view.best_case(verdict.change.request)
     can_be_granted = best.outcome is :kept | :salvaged(:canceled(_))
     if not can_be_granted
@@ -174,9 +180,20 @@ fn part_of_batch(rest: List<Slab>, reason: Reason) -> BestCase {
 }
 
 test "every node's verdicts agree with trying every order, whatever it has heard" (seed: u64) {
+  check_random_shift(seed, 0.0)
+}
+
+test "they still agree when edits are withdrawn" (seed: u64) { check_random_shift(seed, 0.2) }
+
+fn check_random_shift(seed: u64, withdrawal_chance: F64) {
   var rng = random.new(seed), shift = Shift(5, 4)
   for _ in 0..40 {
     id = Size(rng.below(4))
+    if rng.chance(withdrawal_chance)
+        and random_withdrawal(edit rng, shift.nodes[id].known.edits[id]) is some(request) {
+      _ = shift.submit(id, request)
+    }
+
     match rng.below(10) {
       0..=3 => _ = shift.submit(id, random_request(edit rng, first_slabs(5)))
       4..=6 => shift.pull(mill, id, Size(rng.between(1, 6)))

@@ -3,7 +3,9 @@
 import random { Rng }
 import ./facts { Edit, EditId, NodeId, Request, mill }
 import ./history { History }
-import ./models { first_slabs, grants, random_request, uneven_plant }
+import ./models {
+  first_slabs, grants, random_request, random_withdrawal, uneven_plant, withdrawal_of,
+}
 import ./node { Node }
 import ./plan { Plan }
 import ./plant { Limits, SlabDetails }
@@ -11,12 +13,16 @@ import ./salvage { Outcome }
 
 type Model { known: History }
 
-// The merge without `enforce`, where each of the `absent` edits asks for nothing.
+fn Model.withdrawal_of(self, id: EditId) -> EditId? { withdrawal_of(@known.edits[id.author], id) }
+
+// The merge without `enforce`, where each of the `absent` edits asks for nothing. Nor do
+// withdrawals or the edits that they name, so this doesn't rely on how the merge treats those.
 fn Model.merge(self, absent: [EditId]) -> Plan {
   limits = Limits { ..@known.site.limits, is_enforced: false }
   var plain = History(Frozen.of(Plant { slabs: @known.site.slabs, limits }), @known.edits.size)
   for made in @known.edits.flatten() {
-    request: Request = if absent.has(made.id) { :together([]) } else { made.request }
+    is_void = made.request is :withdraw(_) or @withdrawal_of(made.id) is not none
+    request: Request = if is_void or absent.has(made.id) { :together([]) } else { made.request }
     expect plain.learn(:edited(Edit { ..made, request }))
   }
 
@@ -128,7 +134,9 @@ fn Shift.check(self, id: NodeId) -> List<EditId> {
   expect merged.queue == expected.queue
   for verdict in merged.verdicts() {
     made = verdict.change
-    if not dropped.has(made.id) {
+    if model.withdrawal_of(made.id) is some(by) {
+      expect verdict.outcome == :dropped(:withdrawn(by))
+    } else if not dropped.has(made.id) {
       expect verdict.outcome == outcome_of(expected, made.id)
     } else if final.has(made.id) and is_rolled_as_asked(merged, made.request) {
       expect verdict.outcome.is_granted()
@@ -163,12 +171,18 @@ fn Shift.pull(edit self, to: NodeId, from: NodeId, limit: Size = 99) {
 }
 
 // Planners often repeat each other, since that's when no one drop ends a violation.
-fn random_shift(edit rng: Rng, step_count: Int, is_checked: Bool) -> Shift {
+fn random_shift(edit rng: Rng, step_count: Int, is_checked: Bool, withdrawal_chance: F64) -> Shift {
   site = uneven_plant(edit rng, 8)
   var shift = Shift { nodes: List.filled_by(3, id => node.recover(id, site, 3, [])) }
   var request = random_request(edit rng, first_slabs(8))
   for _ in 0..step_count {
     var id = Size(rng.below(3))
+    if rng.chance(withdrawal_chance)
+        and random_withdrawal(edit rng, shift.nodes[id].known.edits[id]) is some(withdrawal) {
+      _ = shift.nodes[id].submit(withdrawal)
+      if is_checked { _ = shift.check(id) }
+    }
+
     match rng.below(12) {
       0..=5 => {
         if rng.chance(0.75) { request = random_request(edit rng, first_slabs(8)) }
@@ -188,7 +202,15 @@ fn random_shift(edit rng: Rng, step_count: Int, is_checked: Bool) -> Shift {
 }
 
 test "every node drops what the model does, whatever it has heard" (seed: u64) {
-  var rng = random.new(seed), shift = random_shift(edit rng, 25, true)
+  check_random_shift(seed, 0.0)
+}
+
+test "a withdrawn edit counts for as little as one that asked for nothing" (seed: u64) {
+  check_random_shift(seed, 0.2)
+}
+
+fn check_random_shift(seed: u64, withdrawal_chance: F64) {
+  var rng = random.new(seed), shift = random_shift(edit rng, 25, true, withdrawal_chance)
   for id in 1..3 { shift.pull(mill, id) }
   for _ in 0..rng.below(9) { shift.start() }
   _ = shift.check(mill)
@@ -232,8 +254,9 @@ test "a distant drop can end a violation, by letting an overruled request come b
 
 test "left alone, the mill rolls a queue that has no violation ahead as it is" (seed: u64) {
   var rng = random.new(seed)
-  for _ in 0..10 {
-    var shift = random_shift(edit rng, rng.below(40), false), promised: List<Slab>? = none
+  for withdrawal_chance in List.filled(10, 0.0) + List.filled(5, 0.2) {
+    var shift = random_shift(edit rng, rng.below(40), false, withdrawal_chance)
+    var promised: List<Slab>? = none
     for id in 1..3 { shift.pull(mill, id) }
     loop {
       merged = shift.nodes[mill].current_plan()
