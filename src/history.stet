@@ -16,6 +16,14 @@ pub type History {
   claim every made in @edits {
     every change in made { change.request.makes_sense(@site.slabs.size) }
   }
+  // A withdrawal names an earlier put, batch or cancellation, so it's never withdrawn itself.
+  claim every made in @edits {
+    every at, change in made {
+      if change.request is :withdraw(number) {
+        1 <= number <= at and made[number - 1].request is not :withdraw(_)
+      }
+    }
+  }
   // The latest clock is the highest of any edit's, or else 0.
   claim @latest_clock >= 0
   claim every made in @edits {
@@ -186,8 +194,19 @@ pub spec fn History.is_withdrawn(self, id: EditId) -> Bool {
   }
 }
 
+pub spec fn History.is_withdrawn_by(self, id: EditId, by: EditId) -> Bool {
+  any made in @edits {
+    any change in made { change.id == by and change.withdraws(id) }
+  }
+}
+
 // Whether `author` has made an edit with this number, which is neither withdrawn nor a withdrawal.
 pub fn History.can_withdraw(self, author: NodeId, number: Int) -> Bool {
+  claim result
+    == (not @is_withdrawn(EditId { author, number }) and any change in @edits[author] {
+      change.id.number == number and change.request is not :withdraw(_)
+    })
+
   made = @edits[author]
   1 <= number <= made.size
     and made[number - 1].request is not :withdraw(_)
@@ -196,6 +215,9 @@ pub fn History.can_withdraw(self, author: NodeId, number: Int) -> Bool {
 
 // For each edit that's withdrawn, the edit that withdrew it.
 pub fn History.withdrawals(self) -> Map<EditId, EditId> {
+  claim every id: EditId { result.has(id) == @is_withdrawn(id) }
+  claim every id, by in result { @is_withdrawn_by(id, by) }
+
   var withdrawals = Map<EditId, EditId>()
   for made in @edits {
     for change in made {

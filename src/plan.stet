@@ -19,6 +19,7 @@ pub type Plan {
   // Each entry's outcome is true of this queue.
   claim every entry in @entries {
     entry.is_closed
+      or entry.is_withdrawn()
       or explains(@queue, @started_count, entry.change.request, entry.remainder.outcome)
   }
   claim every entry in @entries {
@@ -31,6 +32,10 @@ data Entry {
   is_closed: Bool = false,       // Its outcome is the one that the mill recorded with a start.
   has_lost: Bool = false,        // Its rule is overruled, or dropped for width.
   too_steep: Neighbors? = none,  // The violation that it's dropped for.
+}
+
+spec fn Entry.is_withdrawn(self) -> Bool {
+  not @is_closed and @remainder.outcome is :dropped(:withdrawn(_))
 }
 
 spec fn edits_of(entries: [Entry]) -> [Edit] { entries.map(entry => entry.change) }
@@ -57,14 +62,18 @@ pub fn merge(known: History) -> Plan {
     if entry.is_closed { was_closed(known, entry.change.id) }
   }
 
-  // It stays closed unless it has come true, whatever else has been edited.
+  // It stays closed unless it has come true or is withdrawn, whatever else has been edited.
   claim every entry in result.entries {
-    if was_closed(known, entry.change.id) { entry.is_closed or entry.remainder.has_come_true() }
+    if was_closed(known, entry.change.id) {
+      entry.is_closed or entry.remainder.has_come_true() or entry.is_withdrawn()
+    }
   }
 
   claim every entry in result.entries {
     if entry.too_steep is not none { can_be_too_steep(known.site.value, entry.change) }
   }
+
+  claim every entry in result.entries { entry.heeds_withdrawals(known) }
 
   // With `enforce`, any violation ahead of the mill would be there without the unforced requests.
   claim if known.site.limits.is_enforced {
@@ -122,12 +131,15 @@ fn Plan.forced_queue(self) -> List<Slab> {
   @queue[..@started_count] + waiting
 }
 
-spec fn cancels(edits: [Edit], slab: Slab) -> Bool {
-  any change in edits { change.request == :cancel(slab) }
+// Any one cancellation that isn't withdrawn keeps the slab out.
+spec fn cancels(known: History, edits: [Edit], slab: Slab) -> Bool {
+  any change in edits {
+    change.request == :cancel(slab) and not known.is_withdrawn(change.id)
+  }
 }
 
 spec fn has_cancel_request(known: History, slab: Slab) -> Bool {
-  any made in known.edits { cancels(made, slab) }
+  any made in known.edits { cancels(known, made, slab) }
 }
 
 spec fn belongs_in_queue(known: History, slab: Slab) -> Bool {
@@ -178,8 +190,8 @@ fn progress_of(known: History) -> Progress {
       invariant every slab: Slab {
         canceled.has(slab)
           == (not started.has(slab)
-            and (cancels(made[..at], slab)
-              or any earlier in known.edits[..author] { cancels(earlier, slab) }))
+            and (cancels(known, made[..at], slab)
+              or any earlier in known.edits[..author] { cancels(known, earlier, slab) }))
       }
 
       if change.request is :cancel(slab)
@@ -200,12 +212,15 @@ fn judge(known: History, progress: Progress, ahead: Ahead) -> List<Entry> {
 
   claim edits_of(result) == known.newest_first()
   claim every entry in result { entry.follows_from(progress) }
+  claim every entry in result { entry.heeds_withdrawals(known) }
   claim every entry in result {
     if entry.is_closed { was_closed(known, entry.change.id) }
   }
 
   claim every entry in result {
-    if was_closed(known, entry.change.id) { entry.is_closed or entry.remainder.has_come_true() }
+    if was_closed(known, entry.change.id) {
+      entry.is_closed or entry.remainder.has_come_true() or entry.is_withdrawn()
+    }
   }
 
   claim every entry in result {
@@ -242,6 +257,8 @@ fn entry_for(change: Edit, progress: Progress, closed: Map<EditId, Reason>) -> E
   claim if closed.has(change.id) { result.is_closed or result.remainder.has_come_true() }
   claim not result.has_lost and result.too_steep is none
   claim if change.request is :cancel(_) { result.remainder.rule is none }
+  claim if change.request is :withdraw(_) { result.remainder == Remainder { outcome: :kept } }
+  claim not result.is_withdrawn()
 
   left = progress.remainder(change.request)
   if not left.has_come_true() and closed.get(change.id) is some(reason) {

@@ -75,6 +75,8 @@ pub fn Progress.remainder(self, request: Request) -> Remainder {
   claim @is_enough(result, request)
   claim @accounts_for(result.outcome, request)
   claim if request is :cancel(_) { result.rule is none }
+  claim if request is :withdraw(_) { result == Remainder { outcome: :kept } }
+  claim result.outcome is not :dropped(:withdrawn(_))
 
   match request {
     :before(first, second) => @remainder_of_before(first, second)
@@ -107,6 +109,7 @@ fn Progress.remainder_of_before(self, first: Slab, second: Slab) -> Remainder {
 fn Progress.remainder_of_batch(self, batch: List<Slab>) -> Remainder {
   claim @is_enough(result, :together(batch))
   claim @accounts_for(result.outcome, :together(batch))
+  claim result.outcome is not :dropped(:withdrawn(_))
 
   rolled = batch.filter(slab => @started.has(slab)).sorted_by(slab => @started[slab])
   waiting = batch.filter(slab => @is_waiting(slab))

@@ -23,10 +23,12 @@ pub proof fn each_edit_gets_one_verdict(known: History, change: Edit) {
 
 // Each reason is true of the queue, or names only newer edits that aren't dropped, or else is a
 // drop for width, which takes `enforce` and an unforced put or batch. This leaves out the requests
-// that the mill has closed, whose reasons were true of its queue at the time.
+// that the mill has closed, whose reasons were true of its queue at the time. The next proof covers
+// those that are withdrawn, so no other edit is ever reported as that.
 pub proof fn reasons_are_true(known: History, merged: Plan, verdicts: List<Verdict>, at: Size) {
   require merged == merge(known), verdicts == merged.verdicts()
   require at < verdicts.size and not was_closed(known, verdicts[at].change.id)
+  require not known.is_withdrawn(verdicts[at].change.id)
   claim explains(
     merged.queue,
     merged.started_count,
@@ -42,12 +44,46 @@ pub proof fn reasons_are_true(known: History, merged: Plan, verdicts: List<Verdi
   }
 }
 
+// A withdrawn edit is reported as that, whatever else has become of it, and a withdrawal as kept.
+pub proof fn withdrawals_are_reported(
+  known: History,
+  merged: Plan,
+  verdicts: List<Verdict>,
+  at: Size,
+) {
+  require merged == merge(known), verdicts == merged.verdicts(), at < verdicts.size
+  claim if known.is_withdrawn(verdicts[at].change.id) {
+    verdicts[at].outcome is :dropped(:withdrawn(by))
+      and known.is_withdrawn_by(verdicts[at].change.id, by)
+  }
+
+  claim if verdicts[at].change.request is :withdraw(_) { verdicts[at].outcome is :kept }
+
+  spec i = verdicts.size - 1 - at
+  prove verdicts[at].change == merged.entries[i].change and merged.is_fair(i, verdicts[at].outcome)
+}
+
+// An entry is withdrawn just if its edit is, and then it asks nothing of the queue.
+spec fn Entry.heeds_withdrawals(self, known: History) -> Bool {
+  if known.is_withdrawn(@change.id) {
+    return @is_withdrawn()
+      and not @has_lost
+      and @remainder.outcome is :dropped(:withdrawn(by))
+      and known.is_withdrawn_by(@change.id, by)
+  }
+
+  not @is_withdrawn()
+    and if @change.request is :withdraw(_) { not @has_lost and @remainder.outcome is :kept }
+}
+
 spec fn is_rightly_too_steep(site: Plant, loser: Verdict) -> Bool {
   loser.outcome is :dropped(:too_steep(_)) and can_be_too_steep(site, loser.change)
 }
 
 spec fn can_be_too_steep(site: Plant, change: Edit) -> Bool {
-  site.limits.is_enforced and not change.is_forced and change.request is not :cancel(_)
+  site.limits.is_enforced
+    and not change.is_forced
+    and change.request is :before(_, _) | :together(_)
 }
 
 spec fn blames_newer_winners(verdicts: [Verdict], loser: Verdict) -> Bool {
@@ -89,7 +125,9 @@ spec fn Plan.can_close(self, id: EditId, reason: Reason) -> Bool {
 
 spec fn Entry.follows_from(self, progress: Progress) -> Bool {
   progress.is_enough(@remainder, @change.request)
-    and (@is_closed or progress.accounts_for(@remainder.outcome, @change.request))
+    and (@is_closed
+      or @is_withdrawn()
+      or progress.accounts_for(@remainder.outcome, @change.request))
 }
 
 spec fn was_closed(known: History, id: EditId) -> Bool {
@@ -115,6 +153,7 @@ proof fn verdicts_hold(known: History, progress: Progress, entries: [Entry], que
 
   claim every entry in entries {
     entry.is_closed
+      or entry.is_withdrawn()
       or explains(queue, progress.started.size, entry.change.request, entry.remainder.outcome)
   }
 
