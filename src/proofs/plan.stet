@@ -58,9 +58,6 @@ pub proof fn withdrawals_are_reported(
   }
 
   claim if verdicts[at].change.request is :withdraw(_) { verdicts[at].outcome is :kept }
-
-  spec i = verdicts.size - 1 - at
-  prove verdicts[at].change == merged.entries[i].change and merged.is_fair(i, verdicts[at].outcome)
 }
 
 // An entry is withdrawn just if its edit is, and then it asks nothing of the queue.
