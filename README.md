@@ -49,7 +49,8 @@ named `mill`, which can make edits too.
 | `ann: put S3 before S2` | Roll S3 at some time before S2 |
 | `ann: batch S4 S5 S6` | Roll these back to back, in any order |
 | `ann: force put S3 before S2`, `ann: force batch S4 S5` | The same, but never dropped for width |
-| `ann: cancel S5` | Take S5 out of the queue for good |
+| `ann: cancel S5` | Take S5 out of the queue |
+| `ann: withdraw 2` | Take back ann #2, which is a put, a batch or a cancellation. Started slabs stay where they are |
 | `mill: start`, `mill: start 3` | The mill starts the next slabs of its own queue |
 | `wait`, `wait 5` | Ticks pass. Messages and random crashes only happen in ticks |
 | `offline ann`, `online ann` | Cut a node off from the network, or reconnect it |
@@ -63,7 +64,8 @@ Nodes exchange only facts that never change: edits, and the mill's starts. In ea
 its peers how many it has from each source, and they send the rest (src/node.stet). The queue is
 worked out from the known facts alone (src/plan.stet):
 
-1. Started slabs come first, in the order they started, and canceled ones are left out.
+1. Started slabs come first, in the order they started, and canceled ones are left out. An edit
+   that's withdrawn counts for nothing, here or below.
 2. Each request is cut down to what can still be done (src/salvage.stet).
 3. From newest to oldest, a request is kept if any order satisfies it along with those kept so far.
    One that's dropped names the newer requests that rule it out, given what has started
@@ -96,8 +98,8 @@ the plan, so reading a scenario and printing the report are only tested.
 
 **The queue** (src/plan.stet, src/plant.stet)
 - Each slab that a node has ever known to be started keeps its place in that node's queue.
-- Every slab is in the queue exactly once, unless it has a cancel request and isn't known to have
-  started, in which case it isn't there. Nothing else is in the queue.
+- Every slab is in the queue exactly once, unless it has a cancel request that isn't withdrawn and
+  isn't known to have started, in which case it isn't there. Nothing else is in the queue.
 - The width check finds every change beyond the limits, once and with its true size, and no other.
 
 **The verdicts** (src/plan.stet, src/proofs/plan.stet, and their terms in src/meaning.stet)
@@ -111,10 +113,13 @@ the plan, so reading a scenario and printing the report are only tested.
 - A slab that's called canceled is one of the request's, and isn't in the queue. An overruled request
   blames only newer edits that are kept, or late batches whose rest stays together.
 - Only an unforced put or batch is dropped for width, and only with `enforce`.
-- Those three points leave out the requests that a start has closed, which keep the reason that the
+- An edit is only called withdrawn if its own author has withdrawn that number.
+- Those four points leave out the requests that a start has closed, which keep the reason that the
   mill had then. Those are the ones that it had overruled and rolled past, or dropped for width.
 - A start closes every request that the mill has dropped for width. On a node that knows of the
   start, a closed request stays dropped unless it's granted however the waiting slabs are ordered.
+- An edit that's withdrawn is always dropped for that reason, even if it was closed, and names its
+  withdrawal. A withdrawal is always kept.
 
 **Agreement** (src/history.stet, src/cluster.stet)
 - No two edits in a history tie in rank, and a new edit outranks all that its author had heard of.
@@ -126,6 +131,8 @@ the plan, so reading a scenario and printing the report are only tested.
 **Crashes** (src/node.stet, src/machine.stet)
 - What a node returns for saving is exactly what it learned, and a recovered node knows exactly
   what's in its journal.
+- A running node refuses an edit just if it withdraws one that the node hasn't made, that's already
+  withdrawn or that's itself a withdrawal. A refusal leaves its journal as it was.
 - An edit is in its author's journal by the time that it's accepted. After any crashes, a node that's
   running again has every edit and start that it ever had. The simulated disk can cut a save short
   between two facts, but never damages one.
@@ -136,8 +143,9 @@ If one of these fails, the program panics.
 - With `enforce`, each merge checks that its queue has no avoidable violation. It's proved that the
   check is never skipped, and that it misses no violation ahead of the mill. Working out the queue of
   forced requests that it compares with is only tested.
-- Before a node takes in a fact, it checks that a request names real slabs and none twice, or that a
-  start is of a real slab that hasn't started. Recovery checks that the journal is in order.
+- Before a node takes in a fact, it checks that a request names real slabs and none twice, that a
+  withdrawal names an edit that can be withdrawn, or that a start is of a real slab that hasn't
+  started. Recovery checks that the journal is in order.
 - Each run checks that all the nodes end up knowing the same facts, and so have the same report.
 
 ## What's only tested
@@ -149,6 +157,9 @@ If one of these fails, the program panics.
 - Which requests are dropped for width, that none stays dropped needlessly, and the reason that each
   is given and keeps. These are compared with a slow model of the rules, on nodes that each know only
   some edits.
+- After a withdrawal, the waiting slabs are in the order that they'd have without the edit, given the
+  same starts, and the requests that it had overruled come back. The two comparisons above are
+  also run with withdrawals.
 - With `enforce`, if the mill's queue has no violation ahead and it hears of no new edit, it rolls
   exactly that queue.
 - The mill starts the first waiting slab of its queue, whenever there is one.
