@@ -93,46 +93,56 @@ of each take 10 to 15 seconds if each request is about nearby slabs. Tangles are
 requests that pick their slabs from the whole queue, or 200 nested batches, take about 20 seconds.
 
 ## What's proved
-These hold of every call that returns. It isn't proved that a node never panics. The proofs stop at
-the plan, so reading a scenario and printing the report are only tested.
+These hold unless the program panics, and it isn't proved that it never does. They're about what a
+node works out, so reading a scenario and printing the report are only tested.
 
 **The queue** (src/plan.stet, src/plant.stet)
-- Each slab that a node has ever known to be started keeps its place in that node's queue.
-- Every slab is in the queue exactly once, unless it has a cancel request that isn't withdrawn and
-  isn't known to have started, in which case it isn't there. Nothing else is in the queue.
+- Once a node knows that a slab has started, that slab keeps its place in the node's queue.
+- Every slab is in the queue exactly once, unless it's canceled, and nothing else is there. A
+  cancellation doesn't count if it's withdrawn, or if the slab is known to have started.
 - The width check finds every change beyond the limits, once and with its true size, and no other.
 
 **The verdicts** (src/plan.stet, src/proofs/plan.stet, and their terms in src/meaning.stet)
+
+It isn't proved that a request is kept whenever it could be. That a request really had to be
+overruled, or dropped for width, is only tested.
 - Every edit that a node knows gets exactly one verdict, and a dropped one has a reason.
-- A request that's listed as kept is true of the whole queue, started slabs included. For a batch,
-  that's its uncanceled slabs. The proof covers cutting the request down, and the check that each
-  merge makes of what's left. The search for an order is checked on every call, and isn't proved.
-- A request that's called too late isn't granted by the queue, and names the started slab that's in
-  its way. For a batch, that's a slab after which the mill split it, and if "the rest stay together",
-  then all of the batch that follows that slab is back to back.
-- A slab that's called canceled is one of the request's, and isn't in the queue. An overruled request
-  blames only newer edits that are kept, or late batches whose rest stays together.
-- Only an unforced put or batch is dropped for width, and only with `enforce`.
-- An edit is only called withdrawn if its own author has withdrawn that number.
-- Those four points leave out the requests that a start has closed, which keep the reason that the
-  mill had then. Those are the ones that it had overruled and rolled past, or dropped for width.
-- A start closes every request that the mill has dropped for width. On a node that knows of the
-  start, a closed request stays dropped unless it's granted however the waiting slabs are ordered.
-- An edit that's withdrawn is always dropped for that reason, even if it was closed, and names its
-  withdrawal. A withdrawal is always kept.
+- The queue does what each kept request asks, started slabs included. For a batch, that means its
+  uncanceled slabs. The order of the waiting slabs is checked for this on every merge, and the search
+  that finds it isn't proved.
+- A withdrawn edit is always dropped for that reason, and names its withdrawal. A withdrawal is always
+  kept.
+
+A start *closes* the requests that the mill has dropped for width, and the overruled ones that it
+rolls past.
+- The mill's plan for its next start closes every request that it has dropped for width. That the
+  start is saved with that list is only tested.
+- On a node that knows of the start, a closed request stays dropped, unless it comes true however the
+  waiting slabs are ordered. That it keeps the reason that the mill gave is only tested.
+
+For any edit that isn't closed:
+- If it's called too late, the queue doesn't do what it asks, and it names the started slab that's in
+  its way. For a batch, that's a slab after which the mill split it. If "the rest stay together", the
+  batch's slabs after that one are back to back.
+- If a slab is called canceled, it's one of the request's, and isn't in the queue.
+- If it's overruled, it blames only newer edits that are kept, or newer late batches whose rest stays
+  together.
+- If it's dropped for width, it's an unforced put or batch, and `enforce` is on.
+- If it's called withdrawn, its own author has withdrawn that number.
 
 **Agreement** (src/history.stet, src/cluster.stet)
 - No two edits in a history tie in rank, and a new edit outranks all that its author had heard of.
 - Nodes that know the same facts have the same queue and verdicts, in whatever order they heard them.
 - Whatever the simulated network does, no two nodes differ about what an edit asks, or about which
   slab started at a position.
-- A node answers a peer with exactly the facts that it knows and the peer said it lacked.
+- A node answers a peer with exactly the facts that it knows and the peer said it lacked. That every
+  node comes to hear everything is only tested.
 
 **Crashes** (src/node.stet, src/machine.stet)
 - What a node returns for saving is exactly what it learned, and a recovered node knows exactly
   what's in its journal.
-- A running node refuses an edit just if it withdraws one that the node hasn't made, that's already
-  withdrawn or that's itself a withdrawal. A refusal leaves its journal as it was.
+- A running node accepts every edit but a withdrawal with nothing to take back: the node hasn't made
+  that edit, or it's already withdrawn, or is itself a withdrawal. It refuses those, and saves nothing.
 - An edit is in its author's journal by the time that it's accepted. After any crashes, a node that's
   running again has every edit and start that it ever had. The simulated disk can cut a save short
   between two facts, but never damages one.
@@ -158,8 +168,8 @@ If one of these fails, the program panics.
   is given and keeps. These are compared with a slow model of the rules, on nodes that each know only
   some edits.
 - After a withdrawal, the waiting slabs are in the order that they'd have without the edit, given the
-  same starts, and the requests that it had overruled come back. The two comparisons above are
-  also run with withdrawals.
+  same starts, and the requests that it had overruled come back. The exception is a request that a
+  start has closed, which stays dropped. The two comparisons above are also run with withdrawals.
 - With `enforce`, if the mill's queue has no violation ahead and it hears of no new edit, it rolls
   exactly that queue.
 - The mill starts the first waiting slab of its queue, whenever there is one.
