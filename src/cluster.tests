@@ -1,7 +1,8 @@
 import ./history { History }
 import ./machine { NodeIsDown }
 import ./models {
-  first_slabs, grants, level_plant, random_request, random_withdrawal, uneven_plant, withdrawal_of,
+  can_follow, first_slabs, grants, level_plant, random_put_or_batch, random_request,
+  random_withdrawal, safe_plant, uneven_plant, withdrawal_of,
 }
 import ./plan
 
@@ -167,4 +168,32 @@ test "a random crash lasts one to three ticks" {
   }
 
   expect outages == Set.of([1, 2, 3])
+}
+
+test "puts and batches never make an enforcing mill roll a violation, whatever fails" (seed: u64) {
+  var rng = random.stream(seed, 1)
+  for _ in 0..20 {
+    slabs = first_slabs(Size(rng.between(5, 12)))
+    site = safe_plant(edit rng, slabs.size)
+    var cluster = Cluster(site, 3, if rng.chance(0.3) { stormy } else { Faults {} }, seed)
+
+    // The requests are about slabs near the mill, and planners often repeat each other.
+    for from in 0..slabs.size - 3 {
+      for _ in 0..rng.below(5) {
+        request = random_put_or_batch(edit rng, slabs[from..].first_items(5))
+        for id in 0..3 {
+          if rng.chance(0.4) and cluster.running(id) is not none { cluster.submit(id, request) }
+        }
+      }
+
+      cluster.tick()
+      if cluster.running(facts.mill) is not none { expect cluster.start_next() }
+    }
+
+    cluster.heal()
+    while cluster.start_next() {}
+    rolled = cluster.known(facts.mill).started()
+    expect rolled.sorted() == slabs
+    for at in 1..rolled.size { expect can_follow(site.value, rolled[at - 1], rolled[at]) }
+  }
 }

@@ -23,6 +23,22 @@ pub fn uneven_plant(edit rng: Rng, count: Size) -> Frozen<Plant> {
   Frozen.of(Plant { slabs, limits })
 }
 
+// Its limits are enforced, and its original queue is within them.
+pub fn safe_plant(edit rng: Rng, count: Size) -> Frozen<Plant> {
+  limits = Limits { widen: rng.between(30, 70), narrow: rng.between(60, 130), is_enforced: true }
+  var slabs = List<SlabDetails>(), width = 40 * count
+  for slab in 0..count {
+    slabs.push(SlabDetails { name: "S{slab}", width })
+    width += if rng.chance(0.1) { rng.between(0, limits.widen) } else { -rng.between(25, 40) }
+  }
+
+  Frozen.of(Plant { slabs, limits })
+}
+
+pub fn can_follow(site: Plant, from: Slab, to: Slab) -> Bool {
+  -site.limits.narrow <= site.slabs[to].width - site.slabs[from].width <= site.limits.widen
+}
+
 pub fn every_order(slabs: [Slab]) -> List<List<Slab>> {
   if slabs.is_empty() { return [[]] }
   var orders = List<List<Slab>>()
@@ -78,6 +94,13 @@ pub fn random_request(edit rng: Rng, slabs: [Slab]) -> Request {
     0..=4 => :before(chosen[0], chosen[1])
     5..=8 => :together(chosen)
     else => :cancel(chosen[0])
+  }
+}
+
+pub fn random_put_or_batch(edit rng: Rng, slabs: [Slab]) -> Request {
+  loop {
+    request = random_request(edit rng, slabs)
+    if request is not :cancel(_) { return request }
   }
 }
 
