@@ -50,6 +50,8 @@
 8. If the mill's queue has no violation ahead, and the mill learns of no new edit, it rolls exactly
    that queue.
 9. A withdrawal takes back only the edit that it names. Another edit that asks the same still counts.
+10. With `enforce`, if the original queue is within the limits, and nobody forces, cancels or
+    withdraws, the mill never rolls a violation.
 
 ## Other rules
 - "Put A before B" brings A forward, with whatever has to go with it, and doesn't send B back. Slabs
@@ -91,6 +93,12 @@ With `enforce`:
   until none is left, take the first. Of the kept, unforced requests whose removal alone would end it,
   drop the one that leaves the fewest violations ahead of the mill, and on a tie the oldest. If no one
   request would do, drop as many as it takes.
+- An unforced put or batch is *new* if the mill hadn't heard of it at its latest start that the node
+  knows of. That includes the mill's own later edits. Before the first start, none is new.
+- If the usual drops would leave a violation ahead that the queue wouldn't have without the new
+  requests, the drops are chosen again. Any such violation is then avoidable too. That choice begins
+  with the drops that there would be without the new requests, and drops only new ones. An old one that
+  it began with still comes back if it's safe.
 - Cancellations and forced requests are never dropped for width.
 - A request that's dropped for width overrules nothing, so what it had overruled can come back.
 - Nothing stays dropped needlessly: bringing back any one such request would give an avoidable

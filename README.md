@@ -76,6 +76,9 @@ worked out from the known facts alone (src/plan.stet):
    without them (src/widths.stet). A violation is avoidable if its second slab is waiting, and it
    wouldn't be there with just the starts, the cancellations and the kept forced requests. Each start
    records what the mill has dropped for width, which makes that final. NOTES.md has the exact rules.
+6. Each start also records which edits the mill had heard of. Any other unforced put or batch is
+   *new*. If step 5 leaves a violation that the queue wouldn't have without the new requests, it's
+   done again, and new requests are dropped until no such violation is left either.
 
 "Newer" goes by a Lamport clock, so an edit beats any that its author had heard of. Between edits
 made in ignorance of each other, the one with the longer chain of edits behind it wins, and a tie
@@ -166,7 +169,9 @@ If one of these fails, the program panics.
   order of a few slabs, with three planners and a mill that each know only some edits.
 - Which requests are dropped for width, that none stays dropped needlessly, and the reason that each
   is given and keeps. These are compared with a slow model of the rules, on nodes that each know only
-  some edits.
+  some edits. So is the rule that new requests add no violation.
+- With `enforce`, if the original queue is within the limits, and nobody forces, cancels or withdraws,
+  the mill never rolls a violation, whatever fails.
 - After a withdrawal, the waiting slabs are in the order that they'd have without the edit, given the
   same starts, and the requests that it had overruled come back. The exception is a request that a
   start has closed, which stays dropped. The two comparisons above are also run with withdrawals.

@@ -79,7 +79,12 @@ pub type Reason =
 // The mill started `slab` at `position` in the queue. `closed` has the requests that it had already
 // dropped and has now rolled past, so that nobody takes them for ones that came too late. It also
 // has those that it had dropped for width, which stay dropped from now on.
-pub data Start { position: Size, slab: Slab, closed: List<(EditId, Reason)> = [] }
+pub data Start {
+  position: Size,
+  slab: Slab,
+  heard: List<Size>,  // How many of each author's edits the mill had heard of.
+  closed: List<(EditId, Reason)> = [],
+}
 
 pub type Fact = edited(Edit) | started(Start)
 

@@ -131,6 +131,11 @@ pub fn History.started(self) -> List<Slab> {
   @starts.map(start => start.slab)
 }
 
+// Whether the mill hadn't heard of the edit at its latest start. Before any start, no edit is new.
+pub fn History.is_new(self, id: EditId) -> Bool {
+  @starts.last() is some(latest) and id.number > latest.heard[id.author]
+}
+
 spec fn History.is_next(self, fact: Fact) -> Bool {
   match fact {
     :edited(change) =>

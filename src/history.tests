@@ -17,8 +17,8 @@ test "a fact that's repeated or out of turn is ignored" {
   expect not other.learn(:edited(second))
   expect other.learn(:edited(first)) and not other.learn(:edited(first))
 
-  start = Fact.started(Start { position: 0, slab: 2 })
-  expect not other.learn(:started(Start { position: 1, slab: 1 }))
+  start = Fact.started(Start { position: 0, slab: 2, heard: [0, 0] })
+  expect not other.learn(:started(Start { position: 1, slab: 1, heard: [0, 0] }))
   expect other.learn(start) and not other.learn(start)
   expect other.version() == Version { starts: 1, edits: [0, 1] }
 }
@@ -36,7 +36,7 @@ test "a peer is sent only what it lacks, with causes before their effects" {
   var ann = History(level_plant(3), 3), bob = History(level_plant(3), 3)
   first = bob.make(2, :cancel(0))
   ann.catch_up(bob)
-  start = Fact.started(Start { position: 0, slab: 2 })
+  start = Fact.started(Start { position: 0, slab: 2, heard: [0, 0, 0] })
   expect ann.learn(start)
   second = ann.make(1, :cancel(1))
   expect ann.facts_since(History(level_plant(3), 3).version())

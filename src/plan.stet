@@ -14,6 +14,7 @@ pub type Plan {
   pub readonly queue: List<Slab>,  // The started slabs, and then the waiting ones.
   pub readonly started_count: Size,
   entries: List<Entry>,  // One for each edit, newest first.
+  heard: List<Size>,     // How many of those are by each author.
 }
   claim is_newest_first(edits_of(@entries))
   // Each entry's outcome is true of this queue.
@@ -95,7 +96,7 @@ pub fn merge(known: History) -> Plan {
   queue = started + ordered
   prove queue[progress.started.size..] == rest and every slab in rest { progress.is_waiting(slab) }
   proof verdicts_hold(known, progress, entries, queue)
-  merged = Plan { queue, started_count: known.starts.size, entries }
+  merged = Plan { queue, started_count: known.starts.size, entries, heard: known.version().edits }
   if known.site.limits.is_enforced and merged.has_avoidable_violation(known.site.value) {
     panic("the queue has an avoidable violation")
   }
@@ -235,7 +236,7 @@ fn judge(known: History, progress: Progress, ahead: Ahead) -> List<Entry> {
   })
 
   open = List.filled_by(entries.size, at => at).filter(at => entries[at].remainder.rule is not none)
-  for i, fate in widths.settle(ahead, open.map(at => entries[at].demand())) {
+  for i, fate in widths.settle(ahead, open.map(at => entries[at].demand(known))) {
     edit entry = entries[open[i]]
     entry.has_lost = fate is not :kept
     if fate is :too_steep(violation) { entry.too_steep = violation }
@@ -268,10 +269,11 @@ fn entry_for(change: Edit, progress: Progress, closed: Map<EditId, Reason>) -> E
   Entry { change, remainder: left }
 }
 
-fn Entry.demand(self) -> Demand {
+fn Entry.demand(self, known: History) -> Demand {
   Demand {
     rule: @remainder.rule else panic("only a rule is a demand"),
     is_forced: @change.is_forced,
+    is_new: not @change.is_forced and known.is_new(@change.id),
   }
 }
 
@@ -352,7 +354,7 @@ pub fn Plan.next_start(self) -> Start? {
   }
 
   slab = try @queue.get(@started_count)
-  var start = Start { position: @started_count, slab }
+  var start = Start { position: @started_count, slab, heard: @heard }
   for at, entry in @entries {
     if entry.is_closed_by_starting(slab) { start.closed.push((entry.change.id, @why_lost(at))) }
   }

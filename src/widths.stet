@@ -3,8 +3,9 @@ import ./conflicts { Referee }
 import ./order { Rule }
 import ./plant { Neighbors, Plant, Slab }
 
-// What one request still asks of the waiting slabs.
-pub data Demand { rule: Rule, is_forced: Bool }
+// What one request still asks of the waiting slabs. It's new if it isn't forced, and the mill
+// hadn't heard of it at its latest start.
+pub data Demand { rule: Rule, is_forced: Bool, is_new: Bool }
 
 pub type Fate =
   | kept
@@ -21,31 +22,57 @@ pub fn settle(ahead: Ahead, demands: [Demand]) -> List<Fate> {
     if fate is :too_steep(_) { ahead.site.limits.is_enforced and not demands[at].is_forced }
   }
 
-  rules = demands.map(demand => demand.rule)
-  is_kept = conflicts.settle(rules)
-  if not ahead.site.limits.is_enforced { return is_kept.map(each => by_rank(each)) }
-
-  var search = Search {
-    ahead,
-    demands,
-    stretches: rules.map(rule => stretch_of(rule)),
-    referee: Referee(rules),
+  if not ahead.site.limits.is_enforced {
+    return conflicts.settle(rules_of(demands)).map(is_kept => by_rank(is_kept))
   }
 
-  var trial = Trial {
+  usual = choose(ahead, demands)
+  if usual.violations.is_empty() or not demands.any(demand => demand.is_new) { return usual.fates }
+
+  // Once slabs have started out of order, it can take the old demands to keep the rest of the queue
+  // safe. So a violation that isn't avoidable as usual may still be the fault of the new ones.
+  without_new = choose(ahead, demands.filter(demand => not demand.is_new))
+  tolerated = Set.of(without_new.violations)
+  if usual.violations.all(violation => tolerated.has(violation)) { return usual.fates }
+
+  var search = Search(ahead, demands, tolerated)
+  search.choose_from(search.trial(first_drops(demands, without_new.fates))).fates
+}
+
+// What becomes of each demand, and the violations that are left.
+data Choice { fates: List<Fate>, violations: List<Neighbors> }
+
+spec fn spares_the_forced(fates: [Fate], demands: [Demand]) -> Bool {
+  fates.size == demands.size and every at, fate in fates {
+    if fate is :too_steep(_) { not demands[at].is_forced }
+  }
+}
+
+// The usual choice, which treats new and old demands alike.
+fn choose(ahead: Ahead, demands: [Demand]) -> Choice {
+  claim spares_the_forced(result.fates, demands)
+
+  var search = Search(ahead, demands, none)
+  is_kept = conflicts.settle(rules_of(demands))
+  search.choose_from(Trial {
     is_dropped: List.filled(demands.size, false),
     violations: search.violations_of(at => is_kept[at]),
     is_kept,
-  }
-
-  while search.avoidable(trial).first() is some(violation) {
-    invariant trial.spares_the_forced(demands) and search.demands == demands
-
-    trial = search.drop_one(trial, violation) else search.drop_several(trial, violation)
-  }
-
-  search.bring_back(trial)
+  })
 }
+
+// For each demand, whether it's an old one that's dropped for width, given the old ones' fates.
+fn first_drops(demands: [Demand], old_fates: [Fate]) -> List<Bool> {
+  var is_dropped = List<Bool>(), old_count = 0
+  for demand in demands {
+    is_dropped.push(not demand.is_new and old_fates[old_count] is :too_steep(_))
+    if not demand.is_new { old_count += 1 }
+  }
+
+  is_dropped
+}
+
+fn rules_of(demands: [Demand]) -> List<Rule> { demands.map(demand => demand.rule) }
 
 fn by_rank(is_kept: Bool) -> Fate {
   if is_kept { :kept } else { :overruled }
@@ -58,7 +85,40 @@ fn Ahead.violations(self, take queue: List<Slab>) -> List<Neighbors> {
     .map(found => Neighbors { from: queue[found.position - 1], to: queue[found.position] })
 }
 
-type Search { ahead: Ahead, demands: [Demand], stretches: List<Stretch>, referee: Referee }
+type Search {
+  ahead: Ahead,
+  demands: [Demand],
+  stretches: List<Stretch>,
+  referee: Referee,
+
+  // When choosing again, the violations that there would be without the new demands. Then any other
+  // is avoidable too, and only new demands are dropped.
+  tolerated: Set<Neighbors>?,
+}
+
+fn Search.new(ahead: Ahead, demands: [Demand], take tolerated: Set<Neighbors>?) -> Search {
+  rules = rules_of(demands)
+  Search {
+    ahead,
+    demands,
+    stretches: rules.map(rule => stretch_of(rule)),
+    referee: Referee(rules),
+    tolerated,
+  }
+}
+
+fn Search.choose_from(edit self, take trial: Trial) -> Choice {
+  proved require trial.spares_the_forced(@demands)
+  claim spares_the_forced(result.fates, @demands)
+
+  while @avoidable(trial).first() is some(violation) {
+    invariant trial.spares_the_forced(@demands)
+
+    trial = @drop_one(trial, violation) else @drop_several(trial, violation)
+  }
+
+  @bring_back(trial)
+}
 
 // The merge as it would be if the dropped demands had never been made.
 data Trial { is_dropped: List<Bool>, is_kept: List<Bool>, violations: List<Neighbors> }
@@ -84,6 +144,10 @@ fn Search.toggle(edit self, trial: Trial, at: Int) -> Trial {
 
   var is_dropped = copy trial.is_dropped
   is_dropped[at] = not is_dropped[at]
+  @trial(is_dropped)
+}
+
+fn Search.trial(edit self, take is_dropped: List<Bool>) -> Trial {
   ruling = @referee.settle(@ahead.waiting, is_dropped)
   Trial { is_dropped, is_kept: ruling.is_kept, violations: @ahead.violations(ruling.order) }
 }
@@ -99,14 +163,20 @@ fn Search.violations_of(self, is_chosen: fn(Int) -> Bool) -> List<Neighbors> {
 fn Search.avoidable(self, trial: Trial) -> List<Neighbors> {
   if trial.violations.is_empty() { return [] }
   unavoidable = Set.of(@violations_of(at => trial.is_kept[at] and @demands[at].is_forced))
-  trial.violations.filter(violation => not unavoidable.has(violation))
+  trial.violations.filter(
+    violation => not unavoidable.has(violation)
+      or (@tolerated is some(tolerated) and not tolerated.has(violation))
+  )
 }
 
 // The demands that could be dropped next, oldest first. Some of them may be overruled for now.
 fn Search.droppable(self, trial: Trial) -> List<Int> {
   claim every at in result { 0 <= at < @demands.size and not @demands[at].is_forced }
 
-  @positions().filter(at => not @demands[at].is_forced and not trial.is_dropped[at]).reversed()
+  @positions()
+    .filter(at => not @demands[at].is_forced and not trial.is_dropped[at])
+    .filter(at => @tolerated is none or @demands[at].is_new)
+    .reversed()
 }
 
 // Returns none if no one drop ends the violation.
@@ -160,8 +230,8 @@ fn Search.stretch_around(self, trial: Trial, violation: Neighbors) -> Stretch {
   }
 }
 
-// Drops the oldest demands until the violation isn't avoidable, as it can't be once only forced
-// ones are left. Then it takes back those that made no difference.
+// Drops the oldest demands until the violation isn't avoidable, as it can't be once none is left to
+// drop. Then it takes back those that made no difference.
 fn Search.drop_several(edit self, take trial: Trial, violation: Neighbors) -> Trial {
   proved require trial.spares_the_forced(@demands)
   claim result.spares_the_forced(@demands)
@@ -183,12 +253,9 @@ fn Search.drop_several(edit self, take trial: Trial, violation: Neighbors) -> Tr
 
 // Brings back each demand that's safe, newest first. That can make another one safe, or change its
 // reason, so the reasons come from a round in which none came back.
-fn Search.bring_back(edit self, take trial: Trial) -> List<Fate> {
+fn Search.bring_back(edit self, take trial: Trial) -> Choice {
   proved require trial.spares_the_forced(@demands)
-  claim result.size == @demands.size
-  claim every at, fate in result {
-    if fate is :too_steep(_) { not @demands[at].is_forced }
-  }
+  claim spares_the_forced(result.fates, @demands)
 
   loop {
     dropped = @positions().filter(at => trial.is_dropped[at])
@@ -201,6 +268,8 @@ fn Search.bring_back(edit self, take trial: Trial) -> List<Fate> {
       }
     }
 
-    if reasons.size == dropped.size { return trial.fates(reasons) }
+    if reasons.size == dropped.size {
+      return Choice { fates: trial.fates(reasons), violations: trial.violations }
+    }
   }
 }

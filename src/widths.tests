@@ -4,14 +4,16 @@ import random { Rng }
 import ./facts { Edit, EditId, NodeId, Request, mill }
 import ./history { History }
 import ./models {
-  first_slabs, grants, random_request, random_withdrawal, uneven_plant, withdrawal_of,
+  first_slabs, grants, random_request, random_withdrawal, safe_plant, uneven_plant, withdrawal_of,
 }
 import ./node { Node }
 import ./plan { Plan }
 import ./plant { Limits, SlabDetails }
 import ./salvage { Outcome }
 
-type Model { known: History }
+// When it's choosing again, `tolerated` has the violations that there would be without
+// `new_requests`.
+type Model { known: History, new_requests: List<EditId> = [], tolerated: List<Neighbors>? = none }
 
 fn Model.withdrawal_of(self, id: EditId) -> EditId? { withdrawal_of(@known.edits[id.author], id) }
 
@@ -49,7 +51,10 @@ fn Model.avoidable(self, merged: Plan) -> List<Neighbors> {
       and (not verdict.change.is_forced or verdict.outcome is :dropped(_))
   )
   unavoidable = @violations_ahead(@merge(optional.map(verdict => verdict.change.id)))
-  @violations_ahead(merged).filter(violation => not unavoidable.has(violation))
+  @violations_ahead(merged).filter(violation => match @tolerated {
+    some(tolerated) => not (unavoidable.has(violation) and tolerated.has(violation))
+    none => not unavoidable.has(violation)
+  })
 }
 
 // The unforced requests, oldest first.
@@ -60,9 +65,21 @@ fn Model.unforced(self) -> List<EditId> {
     .map(made => made.id)
 }
 
-// All that's dropped for width, given the drops that are `final`.
-fn Model.dropped(self, final: [EditId]) -> List<EditId> {
-  var dropped = final.list()
+// All that's dropped for width, given the drops that are `final`, and the model that chose it.
+fn Model.choice(self, final: [EditId]) -> (Model, List<EditId>) {
+  usual = @dropped(final, [])
+  without_new = @dropped(final + @new_requests, [])
+  tolerated = @violations_ahead(@merge(without_new))
+  if @violations_ahead(@merge(usual)).all(each => tolerated.has(each)) { return (self, usual) }
+
+  again = Model { ..self, tolerated }
+  first = without_new.filter(id => not final.has(id) and not @new_requests.has(id))
+  (again, again.dropped(final, first))
+}
+
+// It begins with `final` and `first` dropped, and only the latter can come back.
+fn Model.dropped(self, final: [EditId], first: [EditId]) -> List<EditId> {
+  var dropped = final + first
   while @avoidable(@merge(dropped)).first() is some(violation) {
     dropped.extend(@drops_for(violation, copy dropped))
   }
@@ -81,7 +98,8 @@ fn Model.dropped(self, final: [EditId]) -> List<EditId> {
 
 fn Model.drops_for(self, violation: Neighbors, dropped: [EditId]) -> List<EditId> {
   now = @merge(dropped)
-  left = @unforced().filter(id => not dropped.has(id))
+  suspects = if @tolerated is none { @unforced() } else { @new_requests }
+  left = suspects.filter(id => not dropped.has(id))
   cures = left.filter(
     id => outcome_of(now, id) is not :dropped(_)
       and not @violations_ahead(@merge(dropped + [id])).has(violation)
@@ -120,16 +138,26 @@ fn is_rolled_as_asked(merged: Plan, request: Request) -> Bool {
 // The start that made a drop final, and what the mill said of the request at the time.
 data FinalDrop { position: Int, outcome: Outcome }
 
-type Shift { nodes: List<Node>, final: Map<EditId, FinalDrop> = Map() }
+type Shift {
+  nodes: List<Node>,
+  final: Map<EditId, FinalDrop> = Map(),
+  heard: List<List<EditId>> = [],  // The edits that the mill knew at each start.
+}
+
+// The unforced requests that the mill hadn't heard of at the latest of the starts in `known`.
+fn Shift.new_requests(self, known: History) -> List<EditId> {
+  heard = @heard[..known.starts.size].last() else return []
+  Model { known }.unforced().filter(id => not heard.has(id))
+}
 
 // Returns all that the node has dropped for width.
 fn Shift.check(self, id: NodeId) -> List<EditId> {
-  model = Model { known: @nodes[id].known }
+  known = @nodes[id].known
   merged = @nodes[id].current_plan()
+  final = @final.keys().filter(each => @final[each].position < merged.started_count)
+  (model, dropped) = Model { known, new_requests: @new_requests(known) }.choice(final)
   expect model.avoidable(merged) == []
 
-  final = @final.keys().filter(each => @final[each].position < merged.started_count)
-  dropped = model.dropped(final)
   expected = model.merge(dropped)
   expect merged.queue == expected.queue
   for verdict in merged.verdicts() {
@@ -158,6 +186,7 @@ fn Shift.start(edit self) {
   dropped = @check(mill)
   was = @nodes[mill].current_plan()
   if @nodes[mill].start_next() is none { return }
+  @heard.push(@nodes[mill].known.edits.flatten().map(made => made.id))
   for id in dropped {
     if @final.has(id) { continue }
     @final[id] = FinalDrop { position: was.started_count, outcome: outcome_of(was, id) }
@@ -233,6 +262,29 @@ test "requests among nearby slabs are dropped as the model drops them" (seed: u6
     }
 
     for _ in 0..rng.between(1, 3) { shift.start() }
+  }
+}
+
+// These rarely come up above, where few slabs start out of order.
+test "new requests that reach a running mill are dropped as the model drops them" (seed: u64) {
+  var rng = random.new(seed)
+  slabs = first_slabs(9)
+  site = if rng.chance(0.7) {
+    safe_plant(edit rng, slabs.size)
+  } else {
+    uneven_plant(edit rng, slabs.size)
+  }
+
+  var shift = Shift { nodes: [node.recover(mill, site, 1, [])] }
+  for from in 0..6 {
+    for _ in 0..rng.below(5) {
+      request = random_request(edit rng, slabs[from..].first_items(5))
+      for _ in 0..rng.between(1, 2) {
+        _ = shift.nodes[mill].submit(request, request is not :cancel(_) and rng.chance(0.1))
+      }
+    }
+
+    shift.start()
   }
 }
 
