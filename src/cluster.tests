@@ -197,3 +197,21 @@ test "puts and batches never make an enforcing mill roll a violation, whatever f
     for at in 1..rolled.size { expect can_follow(site.value, rolled[at - 1], rolled[at]) }
   }
 }
+
+test "with `enforce`, the mill never goes back for a returning slab that's too steep" (seed: u64) {
+  var rng = random.stream(seed, 1)
+  slabs = first_slabs(12)
+  site = safe_plant(edit rng, slabs.size)
+  var cluster = Cluster(site, 2, Faults {}, seed)
+  canceled = rng.sample(slabs, Size(rng.between(1, 6)))
+  for slab in canceled { cluster.submit(1, :cancel(slab)) }
+  cluster.tick()
+  for _ in 0..rng.between(1, 5) { expect cluster.start_next() }
+  for at in 0..canceled.size {
+    cluster.submit(1, :withdraw(at + 1))
+    cluster.tick()
+    started = cluster.known(facts.mill).started()
+    (last, next) = (started[started.size - 1], cluster.queue(facts.mill)[started.size])
+    if next < last { expect can_follow(site.value, last, next) }
+  }
+}
