@@ -1,9 +1,6 @@
 # Notes
 
 ## Open questions about the spec
-- **Where does a canceled slab return to, if the mill has rolled past its place?** Started slabs
-  can't move (rule 1), so here it goes next, unless a request moves it. That can give a width
-  violation. It's unavoidable by the definition below, so the mill rolls it even with `enforce`.
 - **Does a withdrawal bring back a request whose drop a start has made final?** The ticket says that
   requests which the edit had spoiled come back, but the earlier one said that a start makes a drop
   for width final. Here it stays final, even if the withdrawn edit caused it. The planner may ask again.
@@ -77,6 +74,8 @@ Withdrawals:
   with the node's next number. Other edits keep their numbers and ranks.
 - The waiting slabs go where they'd be without the withdrawn edit, and requests that it had overruled
   or spoiled come back. With `enforce`, one that was only safe along with it is dropped for width.
+- A slab that returns after the mill has rolled past it goes next, unless a request moves it, or with
+  `enforce` it has lost its place.
 - A request can't come back once the mill has rolled past it. If it was overruled, it keeps that
   reason, and may name a withdrawn edit. If it had lost a slab to the cancellation, it's now late.
 - A withdrawn edit is always listed as withdrawn, under "Edits dropped for other reasons", even if it
@@ -108,4 +107,9 @@ With `enforce`:
   any slab. What the mill then has dropped for width stays dropped, with the reason that it had then,
   on every node that hears of the start. It only counts as kept if the mill rolls it as asked anyway.
   The planner may ask again.
+- A slab that's canceled on the mill *loses its place* when the mill starts a later slab of the original
+  queue, no slab that's earlier than the canceled one is left waiting, and it couldn't follow the slab
+  just started within the limits. On every node that hears of that start, it then counts as last in the
+  original queue, for every rule, including this one. Several such slabs keep their original order,
+  whichever lost its place first.
 - A shift of 200 slabs and 200 edits plays within a few seconds.

@@ -80,6 +80,12 @@ worked out from the known facts alone (src/plan.stet):
    *new*. If step 5 leaves a violation that the queue wouldn't have without the new requests, it's
    done again, and new requests are dropped until no such violation is left either.
 
+With `enforce`, a canceled slab *loses its place* if the mill rolls past it, with no earlier slab left
+waiting, and starts one that it couldn't follow within the limits. The start records that, and from then
+on the slab counts as last in the original queue (src/places.stet). So if its cancellation is withdrawn,
+it returns at the end, and a request can bring it forward as usual. **It can still give a violation
+there, until someone moves or cancels it.** That's reported, and the mill rolls it if nobody does.
+
 "Newer" goes by a Lamport clock, so an edit beats any that its author had heard of. Between edits
 made in ignorance of each other, the one with the longer chain of edits behind it wins, and a tie
 goes to the mill, and then to the planner who was declared first.
@@ -172,9 +178,12 @@ If one of these fails, the program panics.
   some edits. So is the rule that new requests add no violation.
 - With `enforce`, if the original queue is within the limits, and nobody forces, cancels or withdraws,
   the mill never rolls a violation, whatever fails.
+- Which slabs lose their place, and that a node then reports just what it would if the plant had
+  listed them last.
 - After a withdrawal, the waiting slabs are in the order that they'd have without the edit, given the
-  same starts, and the requests that it had overruled come back. The exception is a request that a
-  start has closed, which stays dropped. The two comparisons above are also run with withdrawals.
+  same starts, and the requests that it had overruled come back. The exceptions are a request that a
+  start has closed, which stays dropped, and a slab that has lost its place. The comparisons above are
+  also run with withdrawals.
 - With `enforce`, if the mill's queue has no violation ahead and it hears of no new edit, it rolls
   exactly that queue.
 - The mill starts the first waiting slab of its queue, whenever there is one.

@@ -57,11 +57,12 @@ fn leads(batch: [Slab], order: [Slab]) -> Bool {
   batch.all(slab => front.has(slab)) and front.all(slab => batch.has(slab))
 }
 
-// Returns none only if no order obeys all the rules. `slabs` is in ascending order, and they leave
-// that order only where a rule makes them.
+// Returns none only if no order obeys all the rules. `slabs` is in the original order, and they
+// leave that order only where a rule makes them.
 pub fn arrange(slabs: [Slab], rules: [Rule]) -> List<Slab>? {
-  lowest = slabs.first() else return []
-  var places = List.filled(slabs[slabs.size - 1] - lowest + 1, Place(0))
+  lowest = slabs.min() else return []
+  highest = slabs.max() else return []
+  var places = List.filled(highest - lowest + 1, Place(0))
   for place, slab in slabs { places[slab - lowest] = place }
 
   var problem = Problem { slabs: slabs.list() }
@@ -110,7 +111,7 @@ fn solve(take problem: Problem) -> List<Slab>? {
   order
 }
 
-// Groups the slabs that batches link, directly or not. Blocks are in order of their lowest slab.
+// Groups the slabs that batches link, directly or not. Blocks are in order of their earliest slab.
 fn linked_blocks(problem: Problem) -> List<Block> {
   var links = UnionFind.new()
   for batch in problem.batches {

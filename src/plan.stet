@@ -6,6 +6,7 @@ import ./facts { Edit, EditId, Fact, Reason, Start }
 import ./history { History, is_newest_first }
 import ./meaning { are_neighbors, bears_out, explains }
 import ./order { Rule }
+import ./places
 import ./plant { Neighbors, Plant, Slab, is_too_steep }
 import ./salvage { Outcome, Progress, Remainder }
 import ./widths { Ahead, Demand }
@@ -13,8 +14,10 @@ import ./widths { Ahead, Demand }
 pub type Plan {
   pub readonly queue: List<Slab>,  // The started slabs, and then the waiting ones.
   pub readonly started_count: Size,
-  entries: List<Entry>,  // One for each edit, newest first.
-  heard: List<Size>,     // How many of those are by each author.
+  entries: List<Entry>,        // One for each edit, newest first.
+  heard: List<Size>,           // How many of those are by each author.
+  waiting: List<Slab>,         // In their original order.
+  next_displaced: List<Slab>,  // The slabs that would lose their place with the next start.
 }
   claim is_newest_first(edits_of(@entries))
   // Each entry's outcome is true of this queue.
@@ -86,17 +89,31 @@ pub fn merge(known: History) -> Plan {
   }
 
   progress = progress_of(known)
-  waiting = waiting_slabs(known.site.slabs.size, progress)
+  displaced = Set.of(known.starts.flat_map(start => start.displaced))
+  waiting = places.in_original_order(waiting_slabs(known.site.slabs.size, progress), displaced)
   started = known.started()
   ahead = Ahead { site: known.site.value, last_started: started.last(), waiting }
   entries = judge(known, progress, ahead)
   ordered = in_order(waiting, entries.filter_map(entry => entry.kept_rule()))
 
+  next_displaced: List<Slab> = match ordered.first() {
+    some(next) => places.displaced_by(next, known.site.value, progress, displaced)
+    none => []
+  }
+
   spec rest = ordered
   queue = started + ordered
   prove queue[progress.started.size..] == rest and every slab in rest { progress.is_waiting(slab) }
   proof verdicts_hold(known, progress, entries, queue)
-  merged = Plan { queue, started_count: known.starts.size, entries, heard: known.version().edits }
+  merged = Plan {
+    queue,
+    started_count: known.starts.size,
+    entries,
+    heard: known.version().edits,
+    waiting,
+    next_displaced,
+  }
+
   if known.site.limits.is_enforced and merged.has_avoidable_violation(known.site.value) {
     panic("the queue has an avoidable violation")
   }
@@ -127,9 +144,8 @@ fn Plan.has_avoidable_violation(self, site: Plant) -> Bool {
 // The queue that's given by just the starts, the cancellations and the kept forced requests.
 fn Plan.forced_queue(self) -> List<Slab> {
   rules = @entries.filter(entry => entry.change.is_forced).filter_map(entry => entry.kept_rule())
-  waiting = order.arrange(@queue[@started_count..].sorted(), rules)
-    else panic("the kept rules contradict each other")
-  @queue[..@started_count] + waiting
+  ordered = order.arrange(@waiting, rules) else panic("the kept rules contradict each other")
+  @queue[..@started_count] + ordered
 }
 
 // Any one cancellation that isn't withdrawn keeps the slab out.
@@ -354,7 +370,7 @@ pub fn Plan.next_start(self) -> Start? {
   }
 
   slab = try @queue.get(@started_count)
-  var start = Start { position: @started_count, slab, heard: @heard }
+  var start = Start { position: @started_count, slab, heard: @heard, displaced: @next_displaced }
   for at, entry in @entries {
     if entry.is_closed_by_starting(slab) { start.closed.push((entry.change.id, @why_lost(at))) }
   }

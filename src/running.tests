@@ -1,7 +1,7 @@
 // Whole scenarios about edits that reach a mill whose queue is under way, run through the real
 // main.
 import server/scenarios
-import ./commands { expect_output, tapering }
+import ./commands { expect_output, output_of, tapering }
 
 test "a new request can't overrule the one that keeps the mill safe" with scenarios {
   events = """
@@ -299,4 +299,24 @@ test "without `enforce`, a slab never loses its place" with scenarios {
 
     """
   expect_output(tapering("widen 50 narrow 100", 7) + events, expected)
+}
+
+test "a slab only loses its place if the mill has heard that it's canceled" with scenarios {
+  events = "planner ann\nann: cancel A\nmill: force put C before A\nmill: start\nann: withdraw 1\n"
+  expect output_of(tapering("widen 50 narrow 100 enforce", 4) + events)
+    .contains("  1  C  1440 mm  started\n  2  A  1500 mm\n")
+}
+
+test "a slab's place stays lost if the mill hadn't heard of the withdrawal, and crashes"
+    with scenarios {
+  events = """
+    planner ann
+    ann: cancel A
+    wait
+    ann: withdraw 1
+    mill: start 2
+    crash mill
+    """
+  expect output_of(tapering("widen 50 narrow 100 enforce", 4) + events)
+    .contains("  2  C  1440 mm  started\n  3  D  1410 mm\n  4  A  1500 mm\n")
 }

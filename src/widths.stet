@@ -12,7 +12,7 @@ pub type Fate =
   | overruled
   | too_steep(Neighbors)  // The first avoidable violation that bringing it back would give.
 
-// The part of the queue that's still to be decided.
+// The part of the queue that's still to be decided. `waiting` is in the original order.
 pub data Ahead { site: read Plant, last_started: Slab?, waiting: [Slab] }
 
 // What becomes of each demand, where each outranks those after it.
@@ -88,6 +88,7 @@ fn Ahead.violations(self, take queue: List<Slab>) -> List<Neighbors> {
 type Search {
   ahead: Ahead,
   demands: [Demand],
+  places: Map<Slab, Int>,  // Of the waiting slabs, in their original order.
   stretches: List<Stretch>,
   referee: Referee,
 
@@ -98,10 +99,13 @@ type Search {
 
 fn Search.new(ahead: Ahead, demands: [Demand], take tolerated: Set<Neighbors>?) -> Search {
   rules = rules_of(demands)
+  var places = Map.of_pairs(List.filled_by(ahead.waiting.size, at => (ahead.waiting[at], at)))
+  if ahead.last_started is some(slab) { places[slab] = -1 }
   Search {
     ahead,
     demands,
-    stretches: rules.map(rule => stretch_of(rule)),
+    stretches: rules.map(rule => stretch_of(rule, places)),
+    places,
     referee: Referee(rules),
     tolerated,
   }
@@ -199,26 +203,26 @@ fn Search.drop_one(edit self, now: Trial, violation: Neighbors) -> Trial? {
 }
 
 // A part of the original queue, including both ends.
-data Stretch { first: Slab, last: Slab }
+data Stretch { first: Int, last: Int }
 
 fn Stretch.overlaps(self, other: Stretch) -> Bool { @first <= other.last and other.first <= @last }
 
-fn stretch_between(slabs: [Slab]) -> Stretch {
-  Stretch { first: slabs.min() else panic("no slabs"), last: slabs.max() else panic("no slabs") }
+fn stretch_between(places: [Int]) -> Stretch {
+  Stretch { first: places.min() else panic("no slabs"), last: places.max() else panic("no slabs") }
 }
 
-fn stretch_of(rule: Rule) -> Stretch {
+fn stretch_of(rule: Rule, places: Map<Slab, Int>) -> Stretch {
   match rule {
-    :before(first, second) => stretch_between([first, second])
-    :together(batch) => stretch_between(batch)
-    :next(batch) => Stretch { ..stretch_between(batch), first: 0 }
+    :before(first, second) => stretch_between([places[first], places[second]])
+    :together(batch) => stretch_between(batch.map(slab => places[slab]))
+    :next(batch) => Stretch { ..stretch_between(batch.map(slab => places[slab])), first: 0 }
   }
 }
 
 // The shortest stretch that has the violation's slabs, and that no demand reaches out of. No slab
 // can move into it or out of it, so no drop outside it can end the violation.
 fn Search.stretch_around(self, trial: Trial, violation: Neighbors) -> Stretch {
-  var stretch = stretch_between([violation.from, violation.to])
+  var stretch = stretch_between([@places[violation.from], @places[violation.to]])
   loop {
     was = stretch
     for at, other in @stretches {

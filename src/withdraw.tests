@@ -336,13 +336,13 @@ test "a request that was only safe with the withdrawn one is dropped for width" 
     .contains("ann #1 (batch A D): D to B would widen by 60 mm, and the limit is 50\n")
 }
 
-test "a slab that returns behind the mill is rolled next, however steep" with scenarios {
+test "a slab that returns behind the mill goes last if it's too steep to go next" with scenarios {
   events = "mill: cancel A\nmill: start 2\nmill: withdraw 1\n"
   expect output_of(tapering("widen 50 narrow 100 enforce", 4) + events).contains("""
       2  C  1440 mm  started
-      3  A  1500 mm
-      4  D  1410 mm
+      3  D  1410 mm
+      4  A  1500 mm
     Width violations:
-      C to A widens by 60 mm, and the limit is 50
+      D to A widens by 90 mm, and the limit is 50
     """)
 }
