@@ -41,3 +41,36 @@ test "$(grep -c 'would widen' out)" -eq 1000
 
 { swaps ann; echo wait; swaps bob; } | play 0
 test "$(grep -c 'would widen' out)" -eq 1000
+
+# Takes a seed, and whether to add requests that span many groups. The groups' requests come in any
+# order, and some come twice. Each spanning request is true whatever becomes of those.
+drawn() {
+  awk -v seed="$1" -v spans="$2" 'function pick(n) { return int(rand() * n) }
+  BEGIN {
+    srand(seed)
+    size = 4 + seed % 2
+    if (seed % 3 == 0) print "mill: start", size
+    for (i = 0; i < 1000; i++) {
+      if (i == 0 || rand() < 0.7) {
+        from = size * (1 + pick(1000 / size - 1))
+        a = pick(size); b = (a + 1 + pick(size - 1)) % size
+        request = rand() < 0.7 ? "put S" from + a " before S" from + b : "batch S" from + a " S" from + b
+      }
+      print (rand() < 0.5 ? "ann:" : "bob:"), request
+    }
+    if (!spans) exit
+    for (i = 0; i < 100; i++) {
+      print "ann:", (i % 2 ? "force put" : "put"), "S" 10 + pick(490), "before S" 500 + pick(500)
+    }
+    printf "bob: batch"
+    for (i = size * (1 + pick(10)); i < 1000; i++) printf " S%d", i
+    print ""
+  }'
+}
+
+for seed in 1 2 3 4; do
+  drawn $seed 0 | play $((seed / 2))
+  grep ' mm$' out > expected
+  drawn $seed 1 | play $((seed / 2))
+  grep ' mm$' out | diff expected -
+done
