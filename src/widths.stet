@@ -2,6 +2,7 @@
 import ./conflicts { Referee }
 import ./order { Rule }
 import ./plant { Neighbors, Plant, Slab }
+import ./reach { Reach }
 
 // What one request still asks of the waiting slabs. It's new if it isn't forced, and the mill
 // hadn't heard of it at its latest start.
@@ -88,8 +89,7 @@ fn Ahead.violations(self, take queue: List<Slab>) -> List<Neighbors> {
 type Search {
   ahead: Ahead,
   demands: [Demand],
-  places: Map<Slab, Int>,  // Of the waiting slabs, in their original order.
-  stretches: List<Stretch>,
+  reach: Reach,
   referee: Referee,
 
   // When choosing again, the violations that there would be without the new demands. Then any other
@@ -99,16 +99,8 @@ type Search {
 
 fn Search.new(ahead: Ahead, demands: [Demand], take tolerated: Set<Neighbors>?) -> Search {
   rules = rules_of(demands)
-  var places = Map.of_pairs(List.filled_by(ahead.waiting.size, at => (ahead.waiting[at], at)))
-  if ahead.last_started is some(slab) { places[slab] = -1 }
-  Search {
-    ahead,
-    demands,
-    stretches: rules.map(rule => stretch_of(rule, places)),
-    places,
-    referee: Referee(rules),
-    tolerated,
-  }
+  reach = Reach(ahead.last_started, ahead.waiting, rules)
+  Search { ahead, demands, reach, referee: Referee(rules), tolerated }
 }
 
 fn Search.choose_from(edit self, take trial: Trial) -> Choice {
@@ -173,12 +165,14 @@ fn Search.avoidable(self, trial: Trial) -> List<Neighbors> {
   )
 }
 
-// The demands that could be dropped next, oldest first. Some of them may be overruled for now.
-fn Search.droppable(self, trial: Trial) -> List<Int> {
+// The demands that could be dropped to end the violation, oldest first. Some of them may be
+// overruled for now.
+fn Search.droppable(self, trial: Trial, violation: Neighbors) -> List<Int> {
   claim every at in result { 0 <= at < @demands.size and not @demands[at].is_forced }
 
+  bears_on_it = @reach.bearing_on(violation, trial.is_dropped)
   @positions()
-    .filter(at => not @demands[at].is_forced and not trial.is_dropped[at])
+    .filter(at => bears_on_it[at] and not @demands[at].is_forced and not trial.is_dropped[at])
     .filter(at => @tolerated is none or @demands[at].is_new)
     .reversed()
 }
@@ -188,10 +182,9 @@ fn Search.drop_one(edit self, now: Trial, violation: Neighbors) -> Trial? {
   proved require now.spares_the_forced(@demands)
   claim if result is some(chosen) { chosen.spares_the_forced(@demands) }
 
-  stretch = @stretch_around(now, violation)
   var best: Trial? = none
-  for at in @droppable(now) {
-    if not now.is_kept[at] or not stretch.overlaps(@stretches[at]) { continue }
+  for at in @droppable(now, violation) {
+    if not now.is_kept[at] { continue }
     trial = @toggle(now, at)
     if trial.violations.has(violation) { continue }
     if best is some(older) and older.violations.size <= trial.violations.size { continue }
@@ -202,38 +195,6 @@ fn Search.drop_one(edit self, now: Trial, violation: Neighbors) -> Trial? {
   best
 }
 
-// A part of the original queue, including both ends.
-data Stretch { first: Int, last: Int }
-
-fn Stretch.overlaps(self, other: Stretch) -> Bool { @first <= other.last and other.first <= @last }
-
-fn stretch_between(places: [Int]) -> Stretch {
-  Stretch { first: places.min() else panic("no slabs"), last: places.max() else panic("no slabs") }
-}
-
-fn stretch_of(rule: Rule, places: Map<Slab, Int>) -> Stretch {
-  match rule {
-    :before(first, second) => stretch_between([places[first], places[second]])
-    :together(batch) => stretch_between(batch.map(slab => places[slab]))
-    :next(batch) => Stretch { ..stretch_between(batch.map(slab => places[slab])), first: 0 }
-  }
-}
-
-// The shortest stretch that has the violation's slabs, and that no demand reaches out of. No slab
-// can move into it or out of it, so no drop outside it can end the violation.
-fn Search.stretch_around(self, trial: Trial, violation: Neighbors) -> Stretch {
-  var stretch = stretch_between([@places[violation.from], @places[violation.to]])
-  loop {
-    was = stretch
-    for at, other in @stretches {
-      if trial.is_dropped[at] or not stretch.overlaps(other) { continue }
-      stretch = stretch_between([stretch.first, stretch.last, other.first, other.last])
-    }
-
-    if stretch == was { return stretch }
-  }
-}
-
 // Drops the oldest demands until the violation isn't avoidable, as it can't be once none is left to
 // drop. Then it takes back those that made no difference.
 fn Search.drop_several(edit self, take trial: Trial, violation: Neighbors) -> Trial {
@@ -241,7 +202,7 @@ fn Search.drop_several(edit self, take trial: Trial, violation: Neighbors) -> Tr
   claim result.spares_the_forced(@demands)
 
   var suspects = List<Int>()
-  for at in @droppable(trial) {
+  for at in @droppable(trial, violation) {
     suspects.push(at)
     trial = @toggle(trial, at)
     if not @avoidable(trial).has(violation) { break }
