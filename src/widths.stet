@@ -53,13 +53,14 @@ spec fn spares_the_forced(fates: [Fate], demands: [Demand]) -> Bool {
 fn choose(ahead: Ahead, demands: [Demand]) -> Choice {
   claim spares_the_forced(result.fates, demands)
 
-  var search = Search(ahead, demands, none)
   is_kept = conflicts.settle(rules_of(demands))
-  search.choose_from(Trial {
-    is_dropped: List.filled(demands.size, false),
-    violations: search.violations_of(at => is_kept[at]),
-    is_kept,
-  })
+  violations = ahead.violations_of(demands, at => is_kept[at])
+  if violations.is_empty() {
+    return Choice { fates: is_kept.map(each => by_rank(each)), violations }
+  }
+
+  var search = Search(ahead, demands, none)
+  search.choose_from(Trial { is_dropped: List.filled(demands.size, false), is_kept, violations })
 }
 
 // For each demand, whether it's an old one that's dropped for width, given the old ones' fates.
@@ -84,6 +85,11 @@ fn Ahead.violations(self, take queue: List<Slab>) -> List<Neighbors> {
   if @last_started is some(slab) { queue.insert(0, slab) }
   @site.width_violations(queue)
     .map(found => Neighbors { from: queue[found.position - 1], to: queue[found.position] })
+}
+
+fn Ahead.violations_of(self, demands: [Demand], is_chosen: fn(Int) -> Bool) -> List<Neighbors> {
+  rules = List.filled_by(demands.size, at => at).filter(is_chosen).map(at => demands[at].rule)
+  @violations(order.arrange(@waiting, rules) else panic("kept rules have an order"))
 }
 
 type Search {
@@ -150,15 +156,11 @@ fn Search.trial(edit self, take is_dropped: List<Bool>) -> Trial {
 
 fn Search.positions(self) -> List<Int> { List.filled_by(@demands.size, at => at) }
 
-fn Search.violations_of(self, is_chosen: fn(Int) -> Bool) -> List<Neighbors> {
-  rules = @positions().filter(is_chosen).map(at => @demands[at].rule)
-  @ahead.violations(order.arrange(@ahead.waiting, rules) else panic("kept rules have an order"))
-}
-
 // A drop can let a forced demand come back, so what's avoidable differs from trial to trial.
 fn Search.avoidable(self, trial: Trial) -> List<Neighbors> {
   if trial.violations.is_empty() { return [] }
-  unavoidable = Set.of(@violations_of(at => trial.is_kept[at] and @demands[at].is_forced))
+  unavoidable =
+    Set.of(@ahead.violations_of(@demands, at => trial.is_kept[at] and @demands[at].is_forced))
   trial.violations.filter(
     violation => not unavoidable.has(violation)
       or (@tolerated is some(tolerated) and not tolerated.has(violation))
