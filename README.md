@@ -111,6 +111,15 @@ node works out, so reading a scenario and printing the report are only tested.
   cancellation doesn't count if it's withdrawn, or if the slab is known to have started.
 - The width check finds every change beyond the limits, once and with its true size, and no other.
 
+**Losing a place** (src/places.stet)
+
+These are about the two functions that decide it. That a start is saved with their answer, and that the
+queue follows their order, is only tested.
+- A slab loses its place just if `enforce` is on, it's canceled, the slab that starts is a later one, no
+  earlier one is waiting, and the change from the slab that starts would be beyond the limits.
+- The order that a merge begins from has the waiting slabs that have lost their place after the others,
+  with each of those groups in its original order.
+
 **The verdicts** (src/plan.stet, src/proofs/plan.stet, and their terms in src/meaning.stet)
 
 It isn't proved that a request is kept whenever it could be. That a request really had to be
@@ -126,6 +135,7 @@ A start *closes* the requests that the mill has dropped for width, and the overr
 rolls past.
 - The mill's plan for its next start closes every request that it has dropped for width. That the
   start is saved with that list is only tested.
+- Each start is saved with exactly how many of each node's edits the mill had heard of.
 - On a node that knows of the start, a closed request stays dropped, unless it comes true however the
   waiting slabs are ordered. That it keeps the reason that the mill gave is only tested.
 
@@ -178,8 +188,8 @@ If one of these fails, the program panics.
   some edits. So is the rule that new requests add no violation.
 - With `enforce`, if the original queue is within the limits, and nobody forces, cancels or withdraws,
   the mill never rolls a violation, whatever fails.
-- Which slabs lose their place, and that a node then reports just what it would if the plant had
-  listed them last.
+- Each start records the slabs that lose their place, and a node then reports just what it would if
+  the plant had listed them last.
 - After a withdrawal, the waiting slabs are in the order that they'd have without the edit, given the
   same starts, and the requests that it had overruled come back. The exceptions are a request that a
   start has closed, which stays dropped, and a slab that has lost its place. The comparisons above are

@@ -6,6 +6,8 @@ import ./plant { Slab }
 // For each rule, whether it's kept. A rule is kept if some order obeys both it and all the rules
 // that were kept before it.
 pub fn settle(rules: [Rule]) -> List<Bool> {
+  claim result.size == rules.size
+
   var is_kept = List.filled(rules.size, true)
   for tangle in tangles(rules) {
     var kept = List<Rule>(), verdicts = List<Bool>()

@@ -100,6 +100,9 @@ pub fn Node.start_next(edit self) -> Fact? {
     none => @known == old @known
   }
 
+  // From now on, the edits that are new are just those that the mill hasn't heard of yet.
+  claim if result is some(:started(start)) { start.heard == (old @known).version().edits }
+
   @originate(:started(try @current_plan().next_start()))
 }
 

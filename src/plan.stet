@@ -14,10 +14,10 @@ import ./widths { Ahead, Demand }
 pub type Plan {
   pub readonly queue: List<Slab>,  // The started slabs, and then the waiting ones.
   pub readonly started_count: Size,
-  entries: List<Entry>,        // One for each edit, newest first.
-  heard: List<Size>,           // How many of those are by each author.
-  waiting: List<Slab>,         // In their original order.
-  next_displaced: List<Slab>,  // The slabs that would lose their place with the next start.
+  entries: List<Entry>,            // One for each edit, newest first.
+  pub readonly heard: List<Size>,  // How many of those are by each author.
+  waiting: List<Slab>,             // In their original order.
+  next_displaced: List<Slab>,      // The slabs that would lose their place with the next start.
 }
   claim is_newest_first(edits_of(@entries))
   // Each entry's outcome is true of this queue.
@@ -60,6 +60,8 @@ pub fn merge(known: History) -> Plan {
   claim every change: Edit {
     edits_of(result.entries).has(change) == known.has_edit(change)
   }
+
+  claim result.heard == known.version().edits
 
   // An edit only counts as closed if one of the mill's starts says so.
   claim every entry in result.entries {
@@ -104,6 +106,7 @@ pub fn merge(known: History) -> Plan {
   spec rest = ordered
   queue = started + ordered
   prove queue[progress.started.size..] == rest and every slab in rest { progress.is_waiting(slab) }
+  prove every slab in queue { slab < known.site.slabs.size }
   proof verdicts_hold(known, progress, entries, queue)
   merged = Plan {
     queue,
@@ -228,6 +231,7 @@ fn judge(known: History, progress: Progress, ahead: Ahead) -> List<Entry> {
   }
 
   claim edits_of(result) == known.newest_first()
+  claim every change: Edit { edits_of(result).has(change) == known.has_edit(change) }
   claim every entry in result { entry.follows_from(progress) }
   claim every entry in result { entry.heeds_withdrawals(known) }
   claim every entry in result {
@@ -352,7 +356,9 @@ fn Plan.why_lost(self, at: Int) -> Reason {
 pub fn Plan.next_start(self) -> Start? {
   claim (result is none) == (@started_count >= @queue.size)
   claim if result is some(start) {
-    start.position == @started_count and start.slab == @queue[@started_count]
+    start.position == @started_count
+      and start.slab == @queue[@started_count]
+      and start.heard == @heard
   }
 
   // It only closes requests that it has dropped, and it blames only newer winners or a split batch.

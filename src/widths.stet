@@ -32,12 +32,15 @@ pub fn settle(ahead: Ahead, demands: [Demand]) -> List<Fate> {
 
   // Once slabs have started out of order, it can take the old demands to keep the rest of the queue
   // safe. So a violation that isn't avoidable as usual may still be the fault of the new ones.
-  without_new = choose(ahead, demands.filter(demand => not demand.is_new))
+  old_positions = List.filled_by(demands.size, at => at).filter(at => not demands[at].is_new)
+  without_new = choose(ahead, old_positions.map(at => demands[at]))
   tolerated = Set.of(without_new.violations)
   if usual.violations.all(violation => tolerated.has(violation)) { return usual.fates }
 
+  var is_dropped = List.filled(demands.size, false)
+  for i, at in old_positions { is_dropped[at] = without_new.fates[i] is :too_steep(_) }
   var search = Search(ahead, demands, tolerated)
-  search.choose_from(search.trial(first_drops(demands, without_new.fates))).fates
+  search.choose_from(search.trial(is_dropped)).fates
 }
 
 // What becomes of each demand, and the violations that are left.
@@ -61,17 +64,6 @@ fn choose(ahead: Ahead, demands: [Demand]) -> Choice {
 
   var search = Search(ahead, demands, none)
   search.choose_from(Trial { is_dropped: List.filled(demands.size, false), is_kept, violations })
-}
-
-// For each demand, whether it's an old one that's dropped for width, given the old ones' fates.
-fn first_drops(demands: [Demand], old_fates: [Fate]) -> List<Bool> {
-  var is_dropped = List<Bool>(), old_count = 0
-  for demand in demands {
-    is_dropped.push(not demand.is_new and old_fates[old_count] is :too_steep(_))
-    if not demand.is_new { old_count += 1 }
-  }
-
-  is_dropped
 }
 
 fn rules_of(demands: [Demand]) -> List<Rule> { demands.map(demand => demand.rule) }
@@ -150,6 +142,8 @@ fn Search.toggle(edit self, trial: Trial, at: Int) -> Trial {
 }
 
 fn Search.trial(edit self, take is_dropped: List<Bool>) -> Trial {
+  claim result.is_dropped == old is_dropped and result.is_kept.size == result.is_dropped.size
+
   ruling = @referee.settle(@ahead.waiting, is_dropped)
   Trial { is_dropped, is_kept: ruling.is_kept, violations: @ahead.violations(ruling.order) }
 }
