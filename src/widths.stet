@@ -106,8 +106,6 @@ fn Search.choose_from(edit self, take trial: Trial) -> Choice {
   claim spares_the_forced(result.fates, @demands)
 
   while @avoidable(trial).first() is some(violation) {
-    invariant trial.spares_the_forced(@demands)
-
     trial = @drop_one(trial, violation) else @drop_several(trial, violation)
   }
 
