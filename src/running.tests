@@ -320,3 +320,29 @@ test "a slab's place stays lost if the mill hadn't heard of the withdrawal, and 
   expect output_of(tapering("widen 50 narrow 100 enforce", 4) + events)
     .contains("  2  C  1440 mm  started\n  3  D  1410 mm\n  4  A  1500 mm\n")
 }
+
+// Without the new requests, the withdrawal would have ann #3 dropped for width.
+test "an old request that a new one makes safe is kept when the drops are chosen again"
+    with scenarios {
+  events = """
+    planner ann
+    ann: put D before C
+    ann: put C before B
+    ann: batch F I
+    ann: batch G E
+    wait
+    mill: start 2
+    ann: put B before C
+    ann: withdraw 4
+    ann: put H before G
+    """
+  expect output_of(tapering("widen 50 narrow 100 enforce", 9) + events).contains("""
+      ann #5 (put B before C): D to B would widen by 60 mm, and the limit is 50
+    Edits kept:
+      ann #1 (put D before C)
+      ann #2 (put C before B)
+      ann #3 (batch F I)
+      ann #6 (withdraw 4)
+      ann #7 (put H before G)
+    """)
+}

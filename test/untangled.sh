@@ -1,6 +1,6 @@
 #!/bin/sh
 # With the limits enforced, 1,000 requests in separate groups, of which most are dropped at once.
-# Each shift takes a second or two.
+# Each shift takes a few seconds at most.
 set -eu
 
 # Takes how much a slab may widen, and reads the events.
@@ -41,6 +41,15 @@ test "$(grep -c 'would widen' out)" -eq 1000
 
 { swaps ann; echo wait; swaps bob; } | play 0
 test "$(grep -c 'would widen' out)" -eq 1000
+
+# The mill needs S2 before S1 to stay safe, so the drops are chosen twice.
+{
+  printf 'ann: put S2 before S1\nann: put S3 before S2\nwait\nmill: start 2\nann: put S1 before S2\n'
+  groups | tail -n +5
+  printf 'wait\nmill: start 998\n'
+} | play 1
+test "$(grep -c 'would widen' out)" -eq 997
+test "$(grep -c 'mm  started$' out)" -eq 1000
 
 # Takes a seed, and whether to add requests that span many groups. The groups' requests come in any
 # order, and some come twice. Each spanning request is true whatever becomes of those.
