@@ -1,11 +1,7 @@
 # Notes
 
 ## Open questions about the spec
-- **Does a withdrawal bring back a request whose drop a start has made final?** The ticket says that
-  requests which the edit had spoiled come back, but the earlier one said that a start makes a drop
-  for width final. Here it stays final, even if the withdrawn edit caused it. The planner may ask again.
-- **Should a withdrawal be called late if the mill has already rolled the edit?** The ticket makes no
-  exception, so here the edit is listed as withdrawn and the withdrawal as kept, though nothing moves.
+None.
 
 ## Settled by the owner
 - Of two contradictory requests, the newer wins, so a planner can change their mind by asking again.
@@ -30,6 +26,12 @@
   `put A before B` when A starts ahead of B, and for a batch when its last slab starts.
 - A start can make a violation avoidable. If X to Y is too steep in the original queue, and a request
   brings both forward, it's dropped once X starts, even if the change that follows instead is steeper.
+- A withdrawal doesn't bring back a request whose drop a start has made final, even if the withdrawn
+  edit caused it. The planner may ask again.
+- A withdrawal is never late. If the mill has already rolled the edit, that's listed as withdrawn and
+  the withdrawal as kept, though nothing moves.
+- An overruled batch that the mill has rolled past stays given up, even if some of it could stay
+  together.
 
 ## Rules that must always hold
 1. Once a node knows that a slab has started, that slab stays where it is, whatever is edited and
@@ -40,7 +42,8 @@
    once the network works again, they all hear everything.
 4. Every request is either carried out or reported with its reason. None is dropped if it could be
    carried out along with the newer ones that were kept, in full or in part, except that it can
-   be withdrawn, and with `enforce` it can be dropped for width.
+   be withdrawn, it stays overruled once the mill has rolled past it, and with `enforce` it can be
+   dropped for width.
 5. An edit that a node has accepted is never lost.
 6. Every width change beyond the plant's limits is reported, and no other is.
 7. With `enforce`, no node's queue ever has an avoidable violation, so the mill never rolls one.

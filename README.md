@@ -69,7 +69,8 @@ worked out from the known facts alone (src/plan.stet):
 2. Each request is cut down to what can still be done (src/salvage.stet).
 3. From newest to oldest, a request is kept if any order satisfies it along with those kept so far.
    One that's dropped names the newer requests that rule it out, given what has started
-   (src/conflicts.stet).
+   (src/conflicts.stet). Once the mill has rolled past an overruled batch, it stays given up, even if
+   some of it could stay together.
 4. The waiting slabs keep their original order, except where a request moves them (src/order.stet,
    src/overlaps.stet).
 5. With `enforce`, requests are dropped until no avoidable violation is left, and steps 3 and 4 go on
@@ -181,8 +182,9 @@ If one of these fails, the program panics.
 - A request is only overruled if no order could satisfy it along with the newer ones, and the edits
   that it blames are enough to rule it out, with none to spare. A batch that has lost slabs to a
   cancellation or a split isn't given up while the rest could stay together, unless it's dropped for
-  width. A request that the mill rolled past keeps its reason. These are compared with trying every
-  order of a few slabs, with three planners and a mill that each know only some edits.
+  width, or it was overruled and the mill has rolled past it. A request that the mill rolled past keeps
+  its reason. These are compared with trying every order of a few slabs, with three planners and a mill
+  that each know only some edits.
 - Which requests are dropped for width, that none stays dropped needlessly, and the reason that each
   is given and keeps. These are compared with a slow model of the rules, on nodes that each know only
   some edits. So is the rule that new requests add no violation.

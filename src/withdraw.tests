@@ -346,3 +346,20 @@ test "a slab that returns behind the mill goes last if it's too steep to go next
       D to A widens by 90 mm, and the limit is 50
     """)
 }
+
+test "an overruled batch that the mill has rolled past stays given up" with scenarios {
+  events = """
+    planner ann
+    planner bob
+    ann: batch A C E
+    wait
+    bob: put A before B
+    bob: put B before C
+    wait
+    mill: start 2
+    bob: withdraw 2
+    """
+  output = output_of(tapering("widen 50 narrow 100", 6) + events)
+  expect output.contains("  3  C  1440 mm\n  4  D  1410 mm\n  5  E  1380 mm\n")
+  expect output.contains("ann #1 (batch A C E): overruled by bob #2 (put B before C)")
+}
