@@ -16,7 +16,8 @@ None.
   if `put Y before C` is kept.
 - Nodes share no clock, so ann's third edit beats bob's first if neither had heard of the other's,
   even if his came hours later.
-- A shift of 1,000 slabs is long enough, and heavily tangled requests may be slow.
+- A shift of 1,000 slabs is long enough, and heavily tangled requests or overlapping batches may be
+  slow.
 - When no single drop would end a violation, requests are dropped oldest first until it ends, and then
   those that made no difference come back.
 - If only one of two needlessly dropped requests can come back, the newer is tried first.
@@ -115,4 +116,6 @@ With `enforce`:
   just started within the limits. On every node that hears of that start, it then counts as last in the
   original queue, for every rule, including this one. Several such slabs keep their original order,
   whichever lost its place first.
-- A shift of 200 slabs and 200 edits plays within a few seconds.
+- A shift of 200 slabs and 200 edits plays within a few seconds, unless many of its batches overlap.
+- So do 1,000 slabs with 1,000 requests in small, separate groups, in any order, even if they're
+  repeated, or spanned by a request that's already true.

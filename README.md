@@ -91,16 +91,33 @@ there, until someone moves or cancels it.** That's reported, and the mill rolls 
 made in ignorance of each other, the one with the longer chain of edits behind it wins, and a tie
 goes to the mill, and then to the planner who was declared first.
 
-Each start merges afresh. A shift of 200 slabs and 200 edits plays in under a second, and 1,000 of
-each take about three seconds if each request is about nearby slabs. It's much slower if hundreds of
-requests are all tangled together. 1,000 that pick their slabs from the whole queue take a minute,
-and ordering 400 slabs twice, in two unrelated ways, takes up to half a minute. For those, twice the
-size takes about eight times as long.
+## How long it takes
+Each start merges afresh, and the time depends on how the requests are tangled. **Overlapping batches
+can be slow, even if each is of nearby slabs.** These times were measured for a mill that hears all the
+requests at once, and then rolls the whole queue. They're rough, and a faster machine took under half
+as long.
 
-With `enforce`, a shift of 200 slabs and 200 edits takes about a second, even if most of the edits
-have to be dropped at once. Each `show` pays that again, until a start makes the drops final. 1,000
-of each take 10 to 15 seconds if each request is about nearby slabs. Tangles are slower here too: 500
-requests that pick their slabs from the whole queue, or 200 nested batches, take about 20 seconds.
+| Slabs | Requests | Without `enforce` | With `enforce` |
+|-|-|-|-|
+| 200 | 200, a third of them batches of three | under 1 s | about 1 s |
+| 200 | 200 batches, each of 50 among 100 consecutive slabs | 1 s | 10 s |
+| 200 | 200 nested batches | 4 s | 20 s |
+| 1,000 | 1,000 in separate groups of four slabs | about 1 s | 1 to 3 s |
+| 1,000 | 1,000 puts, each within ten consecutive slabs | under 1 s | 2 s |
+| 1,000 | 1,000, a third of them batches of three, each within nine consecutive slabs | 3 to 5 s | 3 to 6 s |
+| 1,000 | The same, within 17 consecutive slabs | 6 to 8 s | 15 to 50 s |
+| 1,000 | 1,000 batches, each of three among ten consecutive slabs | 40 s | 45 s |
+| 1,000 | 1,000 batches, each of five among ten consecutive slabs | 3 minutes | 1 minute |
+
+Requests that span the queue can be slow too. 1,000 that pick their slabs from the whole of it take up
+to a minute, and ordering 400 slabs twice, in two unrelated ways, takes up to half a minute. For those,
+twice the size takes about eight times as long. With `enforce`, 500 that pick from the whole queue take
+about 20 seconds, and 999 puts that each bring a slab ahead of the first take over a minute.
+
+With `enforce`, the search only tries to drop the requests that can bear on a violation
+(src/reach.stet), so a long request that's already true adds little to separate groups. Each `show`
+pays for the search again, until a start makes the drops final. A merge that has to choose again for
+new requests searches up to three times.
 
 ## What's proved
 These hold unless the program panics, and it isn't proved that it never does. They're about what a
@@ -116,8 +133,8 @@ node works out, so reading a scenario and printing the report are only tested.
 
 These are about the two functions that decide it. That a start is saved with their answer, and that the
 queue follows their order, is only tested.
-- A slab loses its place just if `enforce` is on, it's canceled, the slab that starts is a later one, no
-  earlier one is waiting, and the change from the slab that starts would be beyond the limits.
+- A slab that still has its place loses it just if `enforce` is on, it's canceled, the slab that starts
+  is a later one, no earlier one is waiting, and it couldn't follow that slab within the limits.
 - The order that a merge begins from has the waiting slabs that have lost their place after the others,
   with each of those groups in its original order.
 

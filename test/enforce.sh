@@ -35,5 +35,5 @@ roll() {
 roll 200 8 10
 roll 200 198 10
 
-# The longest shift that the owner needs takes about 15 seconds.
-roll 1000 4 90
+# The longest shift that the owner needs takes about five seconds.
+roll 1000 4 45
