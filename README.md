@@ -89,7 +89,12 @@ there, until someone moves or cancels it.** That's reported, and the mill rolls 
 
 "Newer" goes by a Lamport clock, so an edit beats any that its author had heard of. Between edits
 made in ignorance of each other, the one with the longer chain of edits behind it wins, and a tie
-goes to the mill, and then to the planner who was declared first.
+goes to the mill, and then to the planner who was declared first. So a planner can change their mind
+by asking again. Nodes share no clock, so ann's third edit beats bob's first if neither had heard of the
+other's, even if his came hours later.
+
+A width violation never stops the mill, and without `enforce` it's only reported. Even with `enforce`, a
+cancellation is never dropped for width. Planners can't add slabs.
 
 ## How long it takes
 Each start merges afresh, and the time depends on how the requests are tangled. **Overlapping batches
