@@ -1,10 +1,8 @@
-// These tests run the real main on a simulated machine.
+// The command's options and errors. The scenarios for each rule are in scenarios/.
 import server/scenarios { CommandResult, run_command, write_file }
+import ./commands { two_slabs, with_tool }
 
 const shift: [u8] = embed "../examples/shift.txt"
-const two_slabs = "limits widen 0 narrow 0\nslab A 9\nslab B 9\nplanner ann\n"
-
-fn with_tool(scene: fn()) { scenarios.run(main, autostart: false, files: [], scene) }
 
 test "the example's outcome is the same whatever the network does" (seed: u64) with scenarios {
   with_tool(() => {
@@ -34,52 +32,6 @@ test "a lost message makes an edit late" with scenarios {
   })
 }
 
-test "a node's own view, and steps that can't be done" with scenarios {
-  events = """
-    ann: cancel B
-    show ann
-    crash ann
-    ann: cancel A
-    show ann
-    mill: start 3
-    crash mill
-    mill: start
-    """
-  expected = """
-    == Line 6, on ann ==
-    Queue:
-      1  A  9 mm
-    Width violations: none
-    Edits that came too late: none
-    Edits dropped for other reasons: none
-    Edits kept:
-      ann #1 (cancel B)
-
-    Line 8: ann is down, so the edit wasn't accepted
-
-    Line 9: ann is down, and shows nothing
-
-    Line 10: the queue ran out after 2 of 3 starts
-
-    Line 12: mill is down, so no slab was started
-
-    == In the end, on every node (mill, ann) ==
-    Queue:
-      1  A  9 mm  started
-      2  B  9 mm  started
-    Width violations: none
-    Edits that came too late:
-      ann #1 (cancel B): the mill had already started B
-    Edits dropped for other reasons: none
-    Edits kept: none
-    Simulation: ticks 1, messages 4, lost 0, duplicated 0, crashes 2
-
-    """
-  with_tool(() => {
-    expect run_command("", input: two_slabs + events) == CommandResult { stdout: expected }
-  })
-}
-
 test "bad input exits with 2" with scenarios {
   with_tool(() => {
     expect run_command("x")
@@ -95,28 +47,5 @@ test "bad input exits with 2" with scenarios {
     expect run_command("binary")
       == CommandResult { exit_code: 2, stderr: "replan: the scenario isn't UTF-8\n" }
     expect run_command("--loss 101", input: two_slabs).exit_code == 2
-  })
-}
-
-test "a forced request can be late or overruled, and is always quoted with the word"
-    with scenarios {
-  events = """
-    slab C 9
-    ann: force batch A B
-    ann: force put B before C
-    ann: force put C before B
-    mill: start
-    ann: force put C before A
-    """
-  with_tool(() => {
-    expect run_command("", input: two_slabs + events).stdout.contains("""
-      Edits that came too late:
-        ann #4 (force put C before A): the mill had already started A
-      Edits dropped for other reasons:
-        ann #1 (force batch A B): overruled by ann #3 (force put C before B)
-        ann #2 (force put B before C): overruled by ann #3 (force put C before B)
-      Edits kept:
-        ann #3 (force put C before B)
-      """)
   })
 }

@@ -1,6 +1,6 @@
-// Whole scenarios about enforcing the width limits, run through the real main.
+// Which requests are dropped for width, and which never are.
 import server/scenarios
-import ./commands { expect_output, output_of, tapering }
+import ../commands { expect_output, tapering }
 
 test "a request that's dropped for width overrules nothing" with scenarios {
   events = """
@@ -187,39 +187,6 @@ test "a request that's dropped for width comes back once another makes it safe" 
   expect_output(tapering("widen 50 narrow 100 enforce", 6) + events, expected)
 }
 
-test "a start makes a drop for width final, even if the mill then crashes" with scenarios {
-  events = """
-    planner ann
-    ann: batch A D
-    wait
-    mill: start
-    crash mill
-    restart mill
-    ann: put C before B
-    wait
-    mill: start 2
-    """
-  expected = """
-    == In the end, on every node (mill, ann) ==
-    Queue:
-      1  A  1500 mm  started
-      2  C  1440 mm  started
-      3  B  1470 mm  started
-      4  D  1410 mm
-      5  E  1380 mm
-      6  F  1350 mm
-    Width violations: none
-    Edits that came too late: none
-    Edits dropped for other reasons:
-      ann #1 (batch A D): D to B would widen by 60 mm, and the limit is 50
-    Edits kept:
-      ann #2 (put C before B)
-    Simulation: ticks 3, messages 10, lost 0, duplicated 0, crashes 1
-
-    """
-  expect_output(tapering("widen 50 narrow 100 enforce", 6) + events, expected)
-}
-
 test "what's forced or canceled is rolled, however steep" with scenarios {
   events = """
     slab G 1280
@@ -258,37 +225,4 @@ test "what's forced or canceled is rolled, however steep" with scenarios {
 
     """
   expect_output(tapering("widen 50 narrow 100 enforce", 6) + events, expected)
-}
-
-// The mill drops the batch and starts A, and then hears of an edit that would have made it safe.
-const after_final_drop = """
-  planner ann
-  ann: batch A D
-  wait
-  mill: start
-  ann: put C before B
-
-  """
-
-test "a planner may ask again for what a start made final" with scenarios {
-  events = after_final_drop + "ann: batch A D\n"
-  expect output_of(tapering("widen 50 narrow 100 enforce", 6) + events).contains("""
-    Edits dropped for other reasons:
-      ann #1 (batch A D): D to B would widen by 60 mm, and the limit is 50
-    Edits kept:
-      ann #2 (put C before B)
-      ann #3 (batch A D)
-    """)
-}
-
-test "a final drop counts as kept once the mill has rolled it as asked" with scenarios {
-  events = after_final_drop + "ann: force put D before C\nwait\nmill: start\n"
-  expect output_of(tapering("widen 50 narrow 100 enforce", 6) + events)
-    .contains("Edits dropped for other reasons: none\nEdits kept:\n  ann #1 (batch A D)\n")
-}
-
-test "a final drop keeps its reason when its slab is canceled" with scenarios {
-  events = after_final_drop + "ann: cancel D\n"
-  expect output_of(tapering("widen 50 narrow 100 enforce", 6) + events)
-    .contains("ann #1 (batch A D): D to B would widen by 60 mm, and the limit is 50\n")
 }

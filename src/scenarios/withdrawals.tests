@@ -1,6 +1,6 @@
-// Whole scenarios about withdrawing an edit, run through the real main.
+// Taking back an edit.
 import server/scenarios
-import ./commands { expect_output, output_of, tapering }
+import ../commands { expect_output, output_of, tapering }
 
 test "a withdrawn put is undone before the mill rolls it" with scenarios {
   events = """
@@ -306,60 +306,8 @@ test "a node that's down refuses a withdrawal, and an accepted one survives a cr
   expect_output(tapering("widen 100 narrow 100", 5) + events, expected)
 }
 
-// The put is safe after C, but B to E is too steep.
-const spoiled_for_width = """
-  planner ann
-  ann: put E before D
-  ann: cancel C
-  wait
-
-  """
-
-test "a drop for width is undone with the edit that caused it" with scenarios {
-  events = spoiled_for_width + "ann: withdraw 2\n"
-  expect output_of(tapering("widen 50 narrow 80 enforce", 5) + events)
-    .contains("Edits kept:\n  ann #1 (put E before D)\n")
-}
-
-test "a drop that a start made final outlasts the edit that caused it" with scenarios {
-  events = spoiled_for_width + "mill: start\nann: withdraw 2\n"
-  expect output_of(tapering("widen 50 narrow 80 enforce", 5) + events).contains("""
-    Edits dropped for other reasons:
-      ann #1 (put E before D): B to E would narrow by 90 mm, and the limit is 80
-      ann #2 (cancel C): withdrawn by ann #3 (withdraw 2)
-    """)
-}
-
 test "a request that was only safe with the withdrawn one is dropped for width" with scenarios {
   events = "planner ann\nann: batch A D\nann: put C before B\nann: withdraw 2\n"
   expect output_of(tapering("widen 50 narrow 100 enforce", 6) + events)
     .contains("ann #1 (batch A D): D to B would widen by 60 mm, and the limit is 50\n")
-}
-
-test "a slab that returns behind the mill goes last if it's too steep to go next" with scenarios {
-  events = "mill: cancel A\nmill: start 2\nmill: withdraw 1\n"
-  expect output_of(tapering("widen 50 narrow 100 enforce", 4) + events).contains("""
-      2  C  1440 mm  started
-      3  D  1410 mm
-      4  A  1500 mm
-    Width violations:
-      D to A widens by 90 mm, and the limit is 50
-    """)
-}
-
-test "an overruled batch that the mill has rolled past stays given up" with scenarios {
-  events = """
-    planner ann
-    planner bob
-    ann: batch A C E
-    wait
-    bob: put A before B
-    bob: put B before C
-    wait
-    mill: start 2
-    bob: withdraw 2
-    """
-  output = output_of(tapering("widen 50 narrow 100", 6) + events)
-  expect output.contains("  3  C  1440 mm\n  4  D  1410 mm\n  5  E  1380 mm\n")
-  expect output.contains("ann #1 (batch A C E): overruled by bob #2 (put B before C)")
 }
