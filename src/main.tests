@@ -1,6 +1,6 @@
 // The command's options and errors. The scenarios for each rule are in scenarios/.
 import server/scenarios { CommandResult, run_command, write_file }
-import ./commands { two_slabs, with_tool }
+import ./commands { tapering, two_slabs, with_tool }
 
 const shift: [u8] = embed "../examples/shift.txt"
 
@@ -21,6 +21,41 @@ test "a seed repeats its faults" with scenarios {
     expect first.exit_code == 0
       and first == run_command("shift.txt --loss 30 --crashes 20 --seed 5")
     expect first != run_command("shift.txt --loss 30 --crashes 20 --seed 6")
+  })
+}
+
+test "every kind of fault can happen in one run, and each is counted" with scenarios {
+  events = """
+    planner ann
+    planner bob
+    ann: batch B D
+    bob: batch D F
+    mill: start
+    wait 6
+    """
+  expected = """
+    == In the end, on every node (mill, ann, bob) ==
+    Queue:
+      1  A  1500 mm  started
+      2  B  1470 mm
+      3  D  1410 mm
+      4  F  1350 mm
+      5  C  1440 mm
+      6  E  1380 mm
+    Width violations:
+      F to C widens by 90 mm, and the limit is 50
+    Edits that came too late: none
+    Edits dropped for other reasons: none
+    Edits kept:
+      bob #1 (batch D F)
+      ann #1 (batch B D)
+    Simulation: ticks 7, messages 54, lost 20, duplicated 4, crashes 2
+
+    """
+  with_tool(() => {
+    write_file("shift.txt", tapering("widen 50 narrow 100", 6) + events)
+    expect run_command("shift.txt --loss 30 --duplicates 20 --delay 2 --crashes 15 --seed 7")
+      == CommandResult { stdout: expected }
   })
 }
 

@@ -14,9 +14,27 @@ test "an overruled batch that the mill has rolled past stays given up" with scen
     mill: start 2
     bob: withdraw 2
     """
-  output = output_of(tapering("widen 50 narrow 100", 6) + events)
-  expect output.contains("  3  C  1440 mm\n  4  D  1410 mm\n  5  E  1380 mm\n")
-  expect output.contains("ann #1 (batch A C E): overruled by bob #2 (put B before C)")
+  expected = """
+    == In the end, on every node (mill, ann, bob) ==
+    Queue:
+      1  A  1500 mm  started
+      2  B  1470 mm  started
+      3  C  1440 mm
+      4  D  1410 mm
+      5  E  1380 mm
+      6  F  1350 mm
+    Width violations: none
+    Edits that came too late: none
+    Edits dropped for other reasons:
+      ann #1 (batch A C E): overruled by bob #2 (put B before C)
+      bob #2 (put B before C): withdrawn by bob #3 (withdraw 2)
+    Edits kept:
+      bob #1 (put A before B)
+      bob #3 (withdraw 2)
+    Simulation: ticks 3, messages 26, lost 0, duplicated 0, crashes 0
+
+    """
+  expect_output(tapering("widen 50 narrow 100", 6) + events, expected)
 }
 
 test "a start makes a drop for width final, even if the mill then crashes" with scenarios {

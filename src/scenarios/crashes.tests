@@ -1,6 +1,6 @@
 // What a node that's down refuses, and what it still knows afterward.
 import server/scenarios { CommandResult, run_command }
-import ../commands { two_slabs, with_tool }
+import ../commands { expect_output, tapering, two_slabs, with_tool }
 
 test "a node's own view, and steps that can't be done" with scenarios {
   events = """
@@ -46,4 +46,35 @@ test "a node's own view, and steps that can't be done" with scenarios {
   with_tool(() => {
     expect run_command("", input: two_slabs + events) == CommandResult { stdout: expected }
   })
+}
+
+test "a start that the mill refused while it was down isn't retried" with scenarios {
+  events = """
+    planner ann
+    crash mill
+    mill: start
+    show mill
+    restart mill
+    mill: start 4
+    """
+  expected = """
+    Line 7: mill is down, so no slab was started
+
+    Line 8: mill is down, and shows nothing
+
+    Line 10: the queue ran out after 3 of 4 starts
+
+    == In the end, on every node (mill, ann) ==
+    Queue:
+      1  A  1500 mm  started
+      2  B  1470 mm  started
+      3  C  1440 mm  started
+    Width violations: none
+    Edits that came too late: none
+    Edits dropped for other reasons: none
+    Edits kept: none
+    Simulation: ticks 1, messages 3, lost 0, duplicated 0, crashes 1
+
+    """
+  expect_output(tapering("widen 50 narrow 100", 3) + events, expected)
 }

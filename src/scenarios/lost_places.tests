@@ -194,3 +194,43 @@ test "a slab that returns behind the mill goes last if it's too steep to go next
       D to A widens by 90 mm, and the limit is 50
     """)
 }
+
+test "slabs that have lost their place keep their order, whichever lost it first" with scenarios {
+  events = """
+    slab A 1470
+    slab B 1500
+    slab C 1440
+    slab D 1410
+    slab E 1380
+    slab F 1350
+    planner ann
+    ann: cancel B
+    ann: cancel A
+    wait
+    mill: start 2
+    ann: withdraw 1
+    ann: withdraw 2
+    """
+  expected = """
+    == In the end, on every node (mill, ann) ==
+    Queue:
+      1  C  1440 mm  started
+      2  D  1410 mm  started
+      3  E  1380 mm
+      4  F  1350 mm
+      5  A  1470 mm
+      6  B  1500 mm
+    Width violations:
+      F to A widens by 120 mm, and the limit is 50
+    Edits that came too late: none
+    Edits dropped for other reasons:
+      ann #1 (cancel B): withdrawn by ann #3 (withdraw 1)
+      ann #2 (cancel A): withdrawn by ann #4 (withdraw 2)
+    Edits kept:
+      ann #3 (withdraw 1)
+      ann #4 (withdraw 2)
+    Simulation: ticks 2, messages 7, lost 0, duplicated 0, crashes 0
+
+    """
+  expect_output("limits widen 50 narrow 100 enforce\n" + events, expected)
+}

@@ -1,7 +1,6 @@
-// With `enforce`, requests that reach a running mill, and the second choice of drops that they
-// cause.
+// Requests that reach a running mill, and the second choice of drops that they can cause.
 import server/scenarios
-import ../commands { expect_output, output_of, tapering }
+import ../commands { expect_output, tapering }
 
 test "a new request can't overrule the one that keeps the mill safe" with scenarios {
   events = """
@@ -139,6 +138,39 @@ test "a request is still new after the mill crashes, and can be forced" with sce
   expect_output(tapering("widen 50 narrow 100 enforce", 7) + events, expected)
 }
 
+test "the mill's own edit is new if it comes after its latest start" with scenarios {
+  events = """
+    planner ann
+    ann: put D before C
+    ann: put C before B
+    wait
+    mill: start 2
+    mill: put B before C
+    mill: start
+    """
+  expected = """
+    == In the end, on every node (mill, ann) ==
+    Queue:
+      1  A  1500 mm  started
+      2  D  1410 mm  started
+      3  C  1440 mm  started
+      4  B  1470 mm
+      5  E  1380 mm
+      6  F  1350 mm
+      7  G  1320 mm
+    Width violations: none
+    Edits that came too late: none
+    Edits dropped for other reasons:
+      mill #1 (put B before C): D to B would widen by 60 mm, and the limit is 50
+    Edits kept:
+      ann #1 (put D before C)
+      ann #2 (put C before B)
+    Simulation: ticks 2, messages 6, lost 0, duplicated 0, crashes 0
+
+    """
+  expect_output(tapering("widen 50 narrow 100 enforce", 7) + events, expected)
+}
+
 // Without the new requests, the withdrawal would have ann #3 dropped for width.
 test "an old request that a new one makes safe is kept when the drops are chosen again"
     with scenarios {
@@ -154,7 +186,22 @@ test "an old request that a new one makes safe is kept when the drops are chosen
     ann: withdraw 4
     ann: put H before G
     """
-  expect output_of(tapering("widen 50 narrow 100 enforce", 9) + events).contains("""
+  expected = """
+    == In the end, on every node (mill, ann) ==
+    Queue:
+      1  A  1500 mm  started
+      2  D  1410 mm  started
+      3  C  1440 mm
+      4  B  1470 mm
+      5  E  1380 mm
+      6  F  1350 mm
+      7  I  1260 mm
+      8  H  1290 mm
+      9  G  1320 mm
+    Width violations: none
+    Edits that came too late: none
+    Edits dropped for other reasons:
+      ann #4 (batch G E): withdrawn by ann #6 (withdraw 4)
       ann #5 (put B before C): D to B would widen by 60 mm, and the limit is 50
     Edits kept:
       ann #1 (put D before C)
@@ -162,5 +209,8 @@ test "an old request that a new one makes safe is kept when the drops are chosen
       ann #3 (batch F I)
       ann #6 (withdraw 4)
       ann #7 (put H before G)
-    """)
+    Simulation: ticks 2, messages 7, lost 0, duplicated 0, crashes 0
+
+    """
+  expect_output(tapering("widen 50 narrow 100 enforce", 9) + events, expected)
 }
