@@ -2,14 +2,14 @@
 part proofs/plan
 
 import ./conflicts
-import ./facts { Edit, EditId, Fact, Reason, Start }
+import ./facts { Edit, EditId, Fact, Reason, Request, Start }
 import ./history { History, is_newest_first }
 import ./meaning { are_neighbors, bears_out, explains }
 import ./order { Rule }
 import ./places
 import ./plant { Neighbors, Plant, Slab, is_too_steep }
 import ./salvage { Outcome, Progress, Remainder }
-import ./widths { Ahead, Demand }
+import ./widths { Ahead, Demand, Fate }
 
 pub type Plan {
   pub readonly queue: List<Slab>,  // The started slabs, and then the waiting ones.
@@ -20,26 +20,30 @@ pub type Plan {
   next_displaced: List<Slab>,      // The slabs that would lose their place with the next start.
 }
   claim is_newest_first(edits_of(@entries))
-  // Each entry's outcome is true of this queue.
-  claim every entry in @entries {
-    entry.is_closed
-      or entry.is_withdrawn()
-      or explains(@queue, @started_count, entry.change.request, entry.remainder.outcome)
-  }
-  claim every entry in @entries {
-    entry.has_lost or bears_out(@queue, entry.change.request, entry.remainder.outcome)
-  }
+  claim every entry in @entries { entry.is_true_of(@queue, @started_count) }
 
-data Entry {
-  change: Edit,
-  remainder: Remainder,
-  is_closed: Bool = false,       // Its outcome is the one that the mill recorded with a start.
-  has_lost: Bool = false,        // Its rule is overruled, or dropped for width.
-  too_steep: Neighbors? = none,  // The violation that it's dropped for.
-}
+data Entry { change: Edit, state: State }
 
-spec fn Entry.is_withdrawn(self) -> Bool {
-  not @is_closed and @remainder.outcome is :dropped(:withdrawn(_))
+// What has become of an edit.
+type State =
+  | withdrawn(by: EditId)
+  | closed(Reason)    // A start made its drop final, and recorded this reason.
+  | decided(Outcome)  // It asks nothing of the waiting slabs, so no order could change this.
+  | open(Bid, Fate)   // It still asks something of them, and is kept, overruled or too steep.
+
+// What a request still asks of the waiting slabs, and its outcome if that's done.
+data Bid { rule: Rule, if_kept: Outcome } where if_kept is not :dropped(_)
+
+// Any reason that the entry gives is true of the queue, which does whatever the entry promises.
+spec fn Entry.is_true_of(self, queue: [Slab], started_count: Int) -> Bool {
+  match @state {
+    // These promise nothing, and it takes a history to show why.
+    :withdrawn(_) | :closed(_) => true
+    :decided(outcome) => explains(queue, started_count, @change.request, outcome)
+      and bears_out(queue, @change.request, outcome)
+    :open(bid, fate) => explains(queue, started_count, @change.request, bid.if_kept)
+      and if fate is :kept { bears_out(queue, @change.request, bid.if_kept) }
+  }
 }
 
 spec fn edits_of(entries: [Entry]) -> [Edit] { entries.map(entry => entry.change) }
@@ -63,23 +67,7 @@ pub fn merge(known: History) -> Plan {
 
   claim result.heard == known.version().edits
 
-  // An edit only counts as closed if one of the mill's starts says so.
-  claim every entry in result.entries {
-    if entry.is_closed { was_closed(known, entry.change.id) }
-  }
-
-  // It stays closed unless it has come true or is withdrawn, whatever else has been edited.
-  claim every entry in result.entries {
-    if was_closed(known, entry.change.id) {
-      entry.is_closed or entry.remainder.has_come_true() or entry.is_withdrawn()
-    }
-  }
-
-  claim every entry in result.entries {
-    if entry.too_steep is not none { can_be_too_steep(known.site.value, entry.change) }
-  }
-
-  claim every entry in result.entries { entry.heeds_withdrawals(known) }
+  claim every entry in result.entries { entry.heeds(known) }
 
   // With `enforce`, any violation ahead of the mill would be there without the unforced requests.
   claim if known.site.limits.is_enforced {
@@ -230,75 +218,66 @@ fn judge(known: History, progress: Progress, ahead: Ahead) -> List<Entry> {
     if has_cancel_request(known, slab) { not progress.is_waiting(slab) }
   }
 
+  proved require ahead.site.limits == known.site.limits
   claim edits_of(result) == known.newest_first()
   claim every change: Edit { edits_of(result).has(change) == known.has_edit(change) }
-  claim every entry in result { entry.follows_from(progress) }
-  claim every entry in result { entry.heeds_withdrawals(known) }
-  claim every entry in result {
-    if entry.is_closed { was_closed(known, entry.change.id) }
-  }
-
-  claim every entry in result {
-    if was_closed(known, entry.change.id) {
-      entry.is_closed or entry.remainder.has_come_true() or entry.is_withdrawn()
-    }
-  }
-
-  claim every entry in result {
-    if entry.too_steep is not none { can_be_too_steep(ahead.site, entry.change) }
-  }
+  claim every entry in result { entry.state.follows_from(progress, entry.change.request) }
+  claim every entry in result { entry.heeds(known) }
 
   closed = Map.of_pairs(known.starts.flat_map(start => start.closed))
   withdrawals = known.withdrawals()
   var entries = known.newest_first().map(change => match withdrawals.get(change.id) {
-    some(by) => Entry { change, remainder: Remainder { outcome: :dropped(:withdrawn(by)) } }
-    none => entry_for(change, progress, closed)
+    some(by) => Entry { change, state: :withdrawn(by) }
+    none => Entry { change, state: unopposed(change, progress, closed) }
   })
 
-  open = List.filled_by(entries.size, at => at).filter(at => entries[at].remainder.rule is not none)
-  for i, fate in widths.settle(ahead, open.map(at => entries[at].demand(known))) {
-    edit entry = entries[open[i]]
-    entry.has_lost = fate is not :kept
-    if fate is :too_steep(violation) { entry.too_steep = violation }
+  spec was = entries
+  open = List.filled_by(entries.size, at => at).filter(at => entries[at].state is :open(_, _))
+  for i, settled in widths.settle(ahead, open.map(at => entries[at].demand(known))) {
+    invariant every entry in entries { entry.heeds(known) }
+    invariant every k, at in open { entries[at].change == edits_of(was)[at] }
+
+    if edit entries[open[i]].state is :open(_, fate) { fate = settled }
   }
 
   entries
 }
 
+// The state of an edit that isn't withdrawn, if it had no rivals and no width limits to meet.
 // A request that the mill has closed keeps the mill's reason, unless it has come true after all:
 // the mill rolled it as asked anyway, or the slabs that it left out of a batch are canceled.
-fn entry_for(change: Edit, progress: Progress, closed: Map<EditId, Reason>) -> Entry {
+fn unopposed(change: Edit, progress: Progress, closed: Map<EditId, Reason>) -> State {
   proved require if change.request is :cancel(slab) { not progress.is_waiting(slab) }
-  claim result.change == change and result.follows_from(progress)
-  claim if result.is_closed {
-    closed.get(change.id) is some(reason)
-      and result.remainder == Remainder { outcome: :dropped(reason) }
+  claim result.follows_from(progress, change.request)
+  claim match result {
+    :withdrawn(_) => false
+    :closed(reason) => closed.get(change.id) == reason
+    :decided(outcome) => outcome.is_granted() or not closed.has(change.id)
+    :open(_, fate) =>
+      fate is :kept and not closed.has(change.id) and change.request is :before(_, _) | :together(_)
   }
 
-  claim if closed.has(change.id) { result.is_closed or result.remainder.has_come_true() }
-  claim not result.has_lost and result.too_steep is none
-  claim if change.request is :cancel(_) { result.remainder.rule is none }
-  claim if change.request is :withdraw(_) { result.remainder == Remainder { outcome: :kept } }
-  claim not result.is_withdrawn()
+  claim if change.request is :withdraw(_) { result == :decided(:kept) }
 
   left = progress.remainder(change.request)
-  if not left.has_come_true() and closed.get(change.id) is some(reason) {
-    return Entry { change, remainder: Remainder { outcome: :dropped(reason) }, is_closed: true }
+  if not left.has_come_true() and closed.get(change.id) is some(reason) { return :closed(reason) }
+  match left.rule {
+    some(rule) => :open(Bid { rule, if_kept: left.outcome }, :kept)
+    none => :decided(left.outcome)
   }
-
-  Entry { change, remainder: left }
 }
 
 fn Entry.demand(self, known: History) -> Demand {
+  :open(bid, _) = @state else panic("only an open request is a demand")
   Demand {
-    rule: @remainder.rule else panic("only a rule is a demand"),
+    rule: bid.rule,
     is_forced: @change.is_forced,
     is_new: not @change.is_forced and known.is_new(@change.id),
   }
 }
 
 fn Entry.kept_rule(self) -> Rule? {
-  if @has_lost { none } else { @remainder.rule }
+  if @state is :open(bid, :kept) { bid.rule } else { none }
 }
 
 // The search only proposes positions, so no mistake in it can lose or repeat a slab.
@@ -321,35 +300,36 @@ pub fn Plan.verdicts(self) -> List<Verdict> {
   // Whatever is reported as kept, in full or in part, is true of the whole queue.
   claim every verdict in result { bears_out(@queue, verdict.change.request, verdict.outcome) }
 
-  // Only a loser's outcome is changed, and it's dropped with the reason that it lost.
+  // Each outcome is the one that its entry's state calls for.
   claim every at in 0..@entries.size { @is_fair(at, result[@entries.size - 1 - at].outcome) }
 
   var verdicts = List<Verdict>()
   for at, entry in reverse @entries {
-    outcome: Outcome = if entry.has_lost {
-      :dropped(@why_lost(at))
-    } else {
-      entry.remainder.outcome
-    }
-
-    verdicts.push(Verdict { change: entry.change, outcome })
+    verdicts.push(Verdict { change: entry.change, outcome: @outcome(at) })
   }
 
   verdicts
 }
 
-// Finding the rivals is slow, so it's left until someone asks.
-fn Plan.why_lost(self, at: Int) -> Reason {
-  claim @is_why_lost(at, result)
+// Finding a loser's rivals is slow, so it's left until someone asks.
+fn Plan.outcome(self, at: Int) -> Outcome {
+  claim @is_fair(at, result)
 
-  loser = @entries[at].remainder
-  if loser.outcome is :salvaged(:too_late(slab)) { return :too_late(slab) }
-  if @entries[at].too_steep is some(violation) { return :too_steep(violation) }
+  match @entries[at].state {
+    :withdrawn(by) => :dropped(:withdrawn(by))
+    :closed(reason) => :dropped(reason)
+    :decided(outcome) => outcome
+    :open(bid, :kept) => bid.if_kept
 
-  rule = loser.rule else panic("only a rule can lose")
-  winners = @entries[..at].filter(entry => entry.kept_rule() is not none)
-  rivals = conflicts.rivals(rule, winners.filter_map(entry => entry.kept_rule()))
-  :overruled(rivals.map(position => winners[position].change.id))
+    // A late batch is still called late when what's left of it loses.
+    :open(bid, _) if bid.if_kept is :salvaged(:too_late(slab)) => :dropped(:too_late(slab))
+    :open(_, :too_steep(violation)) => :dropped(:too_steep(violation))
+    :open(bid, :overruled) => {
+      winners = @entries[..at].filter(entry => entry.state is :open(_, :kept))
+      rivals = conflicts.rivals(bid.rule, winners.filter_map(entry => entry.kept_rule()))
+      :dropped(:overruled(rivals.map(position => winners[position].change.id)))
+    }
+  }
 }
 
 // The fact that the mill records when it starts the first waiting slab, if there is one.
@@ -369,7 +349,7 @@ pub fn Plan.next_start(self) -> Start? {
   // It closes every request that it has dropped for width.
   claim if result is some(start) {
     every entry in @entries {
-      if entry.has_lost and entry.too_steep is not none {
+      if entry.state is :open(_, :too_steep(_)) {
         any closing in start.closed { closing.0 == entry.change.id }
       }
     }
@@ -378,7 +358,9 @@ pub fn Plan.next_start(self) -> Start? {
   slab = try @queue.get(@started_count)
   var start = Start { position: @started_count, slab, heard: @heard, displaced: @next_displaced }
   for at, entry in @entries {
-    if entry.is_closed_by_starting(slab) { start.closed.push((entry.change.id, @why_lost(at))) }
+    if entry.is_closed_by_starting(slab) and @outcome(at) is :dropped(reason) {
+      start.closed.push((entry.change.id, reason))
+    }
   }
 
   start
@@ -386,6 +368,9 @@ pub fn Plan.next_start(self) -> Start? {
 
 // Any start makes a drop for width final. An overruled request is open until it's out of reach.
 fn Entry.is_closed_by_starting(self, slab: Slab) -> Bool {
-  if not @has_lost { return false }
-  @too_steep is not none or @remainder.rule is some(rule) and rule.is_broken_by_starting(slab)
+  match @state {
+    :open(_, :too_steep(_)) => true
+    :open(bid, :overruled) => bid.rule.is_broken_by_starting(slab)
+    else => false
+  }
 }

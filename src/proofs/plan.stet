@@ -60,17 +60,21 @@ pub proof fn withdrawals_are_reported(
   claim if verdicts[at].change.request is :withdraw(_) { verdicts[at].outcome is :kept }
 }
 
-// An entry is withdrawn just if its edit is, and then it asks nothing of the queue.
-spec fn Entry.heeds_withdrawals(self, known: History) -> Bool {
-  if known.is_withdrawn(@change.id) {
-    return @is_withdrawn()
-      and not @has_lost
-      and @remainder.outcome is :dropped(:withdrawn(by))
-      and known.is_withdrawn_by(@change.id, by)
+// The entry's state is one that the history allows.
+spec fn Entry.heeds(self, known: History) -> Bool {
+  // An entry is withdrawn just if its edit is, and a withdrawal is always kept.
+  if @state is :withdrawn(by) { return known.is_withdrawn_by(@change.id, by) }
+  if known.is_withdrawn(@change.id) { return false }
+  if @change.request is :withdraw(_) { return @state == :decided(:kept) }
+
+  // It's only closed if one of the mill's starts says so, and then it stays closed unless it has
+  // come true, whatever else has been edited.
+  if was_closed(known, @change.id) {
+    return @state is :closed(_) or (@state is :decided(outcome) and outcome.is_granted())
   }
 
-  not @is_withdrawn()
-    and if @change.request is :withdraw(_) { not @has_lost and @remainder.outcome is :kept }
+  @state is not :closed(_)
+    and if @state is :open(_, :too_steep(_)) { can_be_too_steep(known.site.value, @change) }
 }
 
 spec fn is_rightly_too_steep(site: Plant, loser: Verdict) -> Bool {
@@ -95,36 +99,39 @@ spec fn blames_newer_winners(verdicts: [Verdict], loser: Verdict) -> Bool {
 
 spec fn Plan.is_fair(self, at: Int, outcome: Outcome) -> Bool {
   entry = @entries.get(at) else return false
-  if not entry.has_lost { return outcome == entry.remainder.outcome }
-  outcome is :dropped(reason) and @is_why_lost(at, reason)
-}
-
-spec fn Plan.is_why_lost(self, at: Int, reason: Reason) -> Bool {
-  entry = @entries.get(at) else return false
-  match reason {
-    :overruled(rivals) => every id in rivals {
-      any i in 0..at {
-        @entries[i].change.id == id
-          and not @entries[i].has_lost
-          and @entries[i].remainder.rule is not none
+  match entry.state {
+    :withdrawn(by) => outcome == :dropped(:withdrawn(by))
+    :closed(reason) => outcome == :dropped(reason)
+    :decided(decided) => outcome == decided
+    :open(bid, :kept) => outcome == bid.if_kept
+    :open(bid, fate) => outcome is :dropped(reason) and match reason {
+      :overruled(rivals) => every id in rivals {
+        any i in 0..at {
+          @entries[i].change.id == id and @entries[i].state is :open(_, :kept)
+        }
       }
+      :too_steep(violation) => fate == :too_steep(violation)
+      else => bid.if_kept == :salvaged(reason)
     }
-    :too_steep(violation) => entry.too_steep == violation
-    else => entry.remainder.outcome == :salvaged(reason)
   }
 }
 
 spec fn Plan.can_close(self, id: EditId, reason: Reason) -> Bool {
   any at, entry in @entries {
-    entry.change.id == id and entry.has_lost and @is_why_lost(at, reason)
+    entry.change.id == id
+      and entry.state is :open(_, :overruled | :too_steep(_))
+      and @is_fair(at, :dropped(reason))
   }
 }
 
-spec fn Entry.follows_from(self, progress: Progress) -> Bool {
-  progress.is_enough(@remainder, @change.request)
-    and (@is_closed
-      or @is_withdrawn()
-      or progress.accounts_for(@remainder.outcome, @change.request))
+spec fn State.follows_from(self, progress: Progress, request: Request) -> Bool {
+  match self {
+    :withdrawn(_) | :closed(_) => true
+    :decided(outcome) =>
+      progress.is_enough(Remainder { outcome }, request) and progress.accounts_for(outcome, request)
+    :open(bid, _) => progress.is_enough(Remainder { outcome: bid.if_kept, rule: bid.rule }, request)
+      and progress.accounts_for(bid.if_kept, request)
+  }
 }
 
 spec fn was_closed(known: History, id: EditId) -> Bool {
@@ -141,22 +148,14 @@ proof fn verdicts_hold(known: History, progress: Progress, entries: [Entry], que
   }
 
   require every entry in entries {
-    known.has_edit(entry.change) and entry.follows_from(progress)
+    known.has_edit(entry.change) and entry.state.follows_from(progress, entry.change.request)
   }
 
   require every entry in entries {
     if entry.kept_rule() is some(rule) { rule.is_obeyed_by(queue[progress.started.size..]) }
   }
 
-  claim every entry in entries {
-    entry.is_closed
-      or entry.is_withdrawn()
-      or explains(queue, progress.started.size, entry.change.request, entry.remainder.outcome)
-  }
-
-  claim every entry in entries {
-    entry.has_lost or bears_out(queue, entry.change.request, entry.remainder.outcome)
-  }
+  claim every entry in entries { entry.is_true_of(queue, progress.started.size) }
 
   // A request names only real slabs.
   prove every entry in entries { entry.change.request.makes_sense(known.site.slabs.size) }
