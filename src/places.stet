@@ -1,7 +1,7 @@
 // With `enforce`, a canceled slab can lose its place, so that the mill isn't sent back for it if it
 // returns. It's then *displaced*, and counts as last in the original queue.
 import ./plant { Plant, Slab, is_too_steep }
-import ./salvage { Progress }
+import ./progress { Progress }
 
 // In the original queue, where displaced slabs come last, and keep their order among themselves.
 spec fn is_earlier(one: Slab, other: Slab, displaced: Set<Slab>) -> Bool {

@@ -8,7 +8,8 @@ import ./meaning { are_neighbors, bears_out, explains }
 import ./order { Rule }
 import ./places
 import ./plant { Neighbors, Plant, Slab, is_too_steep }
-import ./salvage { Outcome, Progress, Remainder }
+import ./progress { Progress, has_cancel_request, progress_of }
+import ./salvage { Outcome, Remainder, accounts_for, is_enough }
 import ./widths { Ahead, Demand, Fate }
 
 pub type Plan {
@@ -80,7 +81,7 @@ pub fn merge(known: History) -> Plan {
 
   progress = progress_of(known)
   displaced = Set.of(known.starts.flat_map(start => start.displaced))
-  waiting = places.in_original_order(waiting_slabs(known.site.slabs.size, progress), displaced)
+  waiting = places.in_original_order(progress.waiting(known.site.slabs.size), displaced)
   started = known.started()
   ahead = Ahead { site: known.site.value, last_started: started.last(), waiting }
   entries = judge(known, progress, ahead)
@@ -139,78 +140,8 @@ fn Plan.forced_queue(self) -> List<Slab> {
   @queue[..@started_count] + ordered
 }
 
-// Any one cancellation that isn't withdrawn keeps the slab out.
-spec fn cancels(known: History, edits: [Edit], slab: Slab) -> Bool {
-  any change in edits {
-    change.request == :cancel(slab) and not known.is_withdrawn(change.id)
-  }
-}
-
-spec fn has_cancel_request(known: History, slab: Slab) -> Bool {
-  any made in known.edits { cancels(known, made, slab) }
-}
-
 spec fn belongs_in_queue(known: History, slab: Slab) -> Bool {
   slab < known.site.slabs.size and (known.has_started(slab) or not has_cancel_request(known, slab))
-}
-
-fn waiting_slabs(slab_count: Size, progress: Progress) -> List<Slab> {
-  claim every slab: Slab {
-    result.count_of(slab) == if slab < slab_count and progress.is_waiting(slab) { 1 } else { 0 }
-  }
-
-  claim every j in 0..result.size {
-    every i in 0..j { result[i] < result[j] }
-  }
-
-  var waiting = List<Slab>()
-  for next in 0..slab_count {
-    if progress.is_waiting(next) { waiting.push(next) }
-  }
-
-  waiting
-}
-
-fn progress_of(known: History) -> Progress {
-  claim every slab: Slab { result.started.has(slab) == known.has_started(slab) }
-  claim every slab: Slab {
-    result.canceled.has(slab) == (has_cancel_request(known, slab) and not known.has_started(slab))
-  }
-
-  claim result.started.size == known.starts.size
-  claim every at, start in known.starts { result.started.get(start.slab) == at }
-
-  var started = Map<Slab, Int>()
-  for at, start in known.starts {
-    invariant started.size == at
-    invariant every i in 0..at { started.get(known.starts[i].slab) == i }
-    invariant every slab: Slab {
-      started.has(slab) == any i in 0..at { known.starts[i].slab == slab }
-    }
-
-    started[start.slab] = at
-  }
-
-  withdrawals = known.withdrawals()
-  var canceled = Set<Slab>()
-  for author, made in known.edits {
-    for at, change in made {
-      invariant every slab: Slab {
-        canceled.has(slab)
-          == (not started.has(slab)
-            and (cancels(known, made[..at], slab)
-              or any earlier in known.edits[..author] { cancels(known, earlier, slab) }))
-      }
-
-      if change.request is :cancel(slab)
-          and not started.has(slab)
-          and not withdrawals.has(change.id) {
-        canceled.add(slab)
-      }
-    }
-  }
-
-  Progress { started, canceled }
 }
 
 fn judge(known: History, progress: Progress, ahead: Ahead) -> List<Entry> {
@@ -235,7 +166,7 @@ fn judge(known: History, progress: Progress, ahead: Ahead) -> List<Entry> {
   open = List.filled_by(entries.size, at => at).filter(at => entries[at].state is :open(_, _))
   for i, settled in widths.settle(ahead, open.map(at => entries[at].demand(known))) {
     invariant every entry in entries { entry.heeds(known) }
-    invariant every k, at in open { entries[at].change == edits_of(was)[at] }
+    invariant every at in open { entries[at].change == edits_of(was)[at] }
 
     if edit entries[open[i]].state is :open(_, fate) { fate = settled }
   }
@@ -259,7 +190,7 @@ fn unopposed(change: Edit, progress: Progress, closed: Map<EditId, Reason>) -> S
 
   claim if change.request is :withdraw(_) { result == :decided(:kept) }
 
-  left = progress.remainder(change.request)
+  left = salvage.remainder(progress, change.request)
   if not left.has_come_true() and closed.get(change.id) is some(reason) { return :closed(reason) }
   match left.rule {
     some(rule) => :open(Bid { rule, if_kept: left.outcome }, :kept)

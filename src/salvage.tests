@@ -1,6 +1,6 @@
 fn left_of(request: Request, started: [Slab], canceled: [Slab]) -> (Outcome, Rule?) {
   positions = Map.of_pairs(List.filled_by(started.size, at => (started[at], at)))
-  left = Progress { started: positions, canceled: Set.of(canceled) }.remainder(request)
+  left = remainder(Progress { started: positions, canceled: Set.of(canceled) }, request)
   (left.outcome, left.rule)
 }
 

@@ -127,10 +127,13 @@ spec fn Plan.can_close(self, id: EditId, reason: Reason) -> Bool {
 spec fn State.follows_from(self, progress: Progress, request: Request) -> Bool {
   match self {
     :withdrawn(_) | :closed(_) => true
-    :decided(outcome) =>
-      progress.is_enough(Remainder { outcome }, request) and progress.accounts_for(outcome, request)
-    :open(bid, _) => progress.is_enough(Remainder { outcome: bid.if_kept, rule: bid.rule }, request)
-      and progress.accounts_for(bid.if_kept, request)
+    :decided(outcome) => is_enough(progress, Remainder { outcome }, request)
+      and accounts_for(progress, outcome, request)
+    :open(bid, _) => is_enough(
+      progress,
+      Remainder { outcome: bid.if_kept, rule: bid.rule },
+      request,
+    ) and accounts_for(progress, bid.if_kept, request)
   }
 }
 

@@ -1,23 +1,27 @@
 // Why a gap in a batch's positions says whether the mill has split it.
 part of salvage
 
-spec fn Progress.divides(self, batch: [Slab], rolled: [Slab], waiting: [Slab]) -> Bool {
-  (every slab in rolled { batch.has(slab) and @started.has(slab) })
-    and (every slab in waiting { batch.has(slab) and @is_waiting(slab) })
+spec fn divides(progress: Progress, batch: [Slab], rolled: [Slab], waiting: [Slab]) -> Bool {
+  (every slab in rolled { batch.has(slab) and progress.started.has(slab) })
+    and (every slab in waiting { batch.has(slab) and progress.is_waiting(slab) })
     and (every slab in batch {
-      if @started.has(slab) { rolled.has(slab) } else { waiting.has(slab) or @canceled.has(slab) }
+      if progress.started.has(slab) {
+        rolled.has(slab)
+      } else {
+        waiting.has(slab) or progress.canceled.has(slab)
+      }
     })
     and (if batch.all_distinct(slab => slab) { rolled.all_distinct(slab => slab) })
 }
 
-spec fn Progress.lays_out(self, rolled: [Slab], waiting: [Slab], positions: [Int]) -> Bool {
+spec fn lays_out(progress: Progress, rolled: [Slab], waiting: [Slab], positions: [Int]) -> Bool {
   positions.size == rolled.size + waiting.size
-    and (every at, slab in rolled { @started.get(slab) == positions[at] })
+    and (every at, slab in rolled { progress.started.get(slab) == positions[at] })
     and (every j in 0..rolled.size {
       every i in 0..j { positions[i] <= positions[j] }
     })
     and every at in rolled.size..positions.size {
-      positions[at] == @started.size + at - rolled.size
+      positions[at] == progress.started.size + at - rolled.size
     }
 }
 
@@ -30,7 +34,7 @@ proof fn unsplit_batch(
   waiting: List<Slab>,
   positions: [Int],
 ) {
-  require progress.divides(batch, rolled, waiting), progress.lays_out(rolled, waiting, positions)
+  require divides(progress, batch, rolled, waiting), lays_out(progress, rolled, waiting, positions)
   require every at in 0..positions.size { positions[at] == positions[0] + at }
 
   spec count = progress.started.size
@@ -63,7 +67,7 @@ proof fn split_batch(
   positions: [Int],
   split_at: Int,
 ) {
-  require progress.divides(batch, rolled, waiting), progress.lays_out(rolled, waiting, positions)
+  require divides(progress, batch, rolled, waiting), lays_out(progress, rolled, waiting, positions)
   require 0 < split_at < positions.size and positions[split_at] != positions[split_at - 1] + 1
 
   spec last = positions[split_at - 1]
@@ -91,7 +95,7 @@ proof fn rest_of_split_batch(
   positions: [Int],
   split_at: Int,
 ) {
-  require progress.divides(batch, rolled, waiting), progress.lays_out(rolled, waiting, positions)
+  require divides(progress, batch, rolled, waiting), lays_out(progress, rolled, waiting, positions)
   require 0 < split_at < positions.size and split_at <= rolled.size
   require every at in split_at..positions.size {
     positions[at] == positions[split_at] + at - split_at
