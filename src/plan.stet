@@ -1,16 +1,15 @@
 // Merges a history into a queue. A plan depends on the history alone, which is why nodes agree.
 part proofs/plan
 
-import ./conflicts
-import ./facts { Edit, EditId, Fact, Reason, Request, Start }
+import ./facts { Edit, EditId, Fact, Reason, Start }
 import ./history { History, is_newest_first }
+import ./judging { Entry, can_be_too_steep, edits_of, is_fair, judge, was_closed }
 import ./meaning { are_neighbors, bears_out, explains }
 import ./order { Rule }
 import ./places
-import ./plant { Neighbors, Plant, Slab, is_too_steep }
+import ./plant { Plant, Slab, is_too_steep }
 import ./progress { Progress, has_cancel_request, progress_of }
-import ./salvage { Outcome, Remainder, accounts_for, is_enough }
-import ./widths { Ahead, Demand, Fate }
+import ./salvage { Outcome }
 
 pub type Plan {
   pub readonly queue: List<Slab>,  // The started slabs, and then the waiting ones.
@@ -21,33 +20,7 @@ pub type Plan {
   next_displaced: List<Slab>,      // The slabs that would lose their place with the next start.
 }
   claim is_newest_first(edits_of(@entries))
-  claim every entry in @entries { entry.is_true_of(@queue, @started_count) }
-
-data Entry { change: Edit, state: State }
-
-// What has become of an edit.
-type State =
-  | withdrawn(by: EditId)
-  | closed(Reason)    // A start made its drop final, and recorded this reason.
-  | decided(Outcome)  // It asks nothing of the waiting slabs, so no order could change this.
-  | open(Bid, Fate)   // It still asks something of them, and is kept, overruled or too steep.
-
-// What a request still asks of the waiting slabs, and its outcome if that's done.
-data Bid { rule: Rule, if_kept: Outcome } where if_kept is not :dropped(_)
-
-// Any reason that the entry gives is true of the queue, which does whatever the entry promises.
-spec fn Entry.is_true_of(self, queue: [Slab], started_count: Int) -> Bool {
-  match @state {
-    // These promise nothing, and it takes a history to show why.
-    :withdrawn(_) | :closed(_) => true
-    :decided(outcome) => explains(queue, started_count, @change.request, outcome)
-      and bears_out(queue, @change.request, outcome)
-    :open(bid, fate) => explains(queue, started_count, @change.request, bid.if_kept)
-      and if fate is :kept { bears_out(queue, @change.request, bid.if_kept) }
-  }
-}
-
-spec fn edits_of(entries: [Entry]) -> [Edit] { entries.map(entry => entry.change) }
+  claim every entry in @entries { is_true_of(entry, @queue, @started_count) }
 
 pub data Verdict { change: Edit, outcome: Outcome }
 
@@ -83,8 +56,7 @@ pub fn merge(known: History) -> Plan {
   displaced = Set.of(known.starts.flat_map(start => start.displaced))
   waiting = places.in_original_order(progress.waiting(known.site.slabs.size), displaced)
   started = known.started()
-  ahead = Ahead { site: known.site.value, last_started: started.last(), waiting }
-  entries = judge(known, progress, ahead)
+  entries = judge(known, progress, waiting)
   ordered = in_order(waiting, entries.filter_map(entry => entry.kept_rule()))
 
   next_displaced: List<Slab> = match ordered.first() {
@@ -140,77 +112,6 @@ fn Plan.forced_queue(self) -> List<Slab> {
   @queue[..@started_count] + ordered
 }
 
-spec fn belongs_in_queue(known: History, slab: Slab) -> Bool {
-  slab < known.site.slabs.size and (known.has_started(slab) or not has_cancel_request(known, slab))
-}
-
-fn judge(known: History, progress: Progress, ahead: Ahead) -> List<Entry> {
-  proved require every slab: Slab {
-    if has_cancel_request(known, slab) { not progress.is_waiting(slab) }
-  }
-
-  proved require ahead.site.limits == known.site.limits
-  claim edits_of(result) == known.newest_first()
-  claim every change: Edit { edits_of(result).has(change) == known.has_edit(change) }
-  claim every entry in result { entry.state.follows_from(progress, entry.change.request) }
-  claim every entry in result { entry.heeds(known) }
-
-  closed = Map.of_pairs(known.starts.flat_map(start => start.closed))
-  withdrawals = known.withdrawals()
-  var entries = known.newest_first().map(change => match withdrawals.get(change.id) {
-    some(by) => Entry { change, state: :withdrawn(by) }
-    none => Entry { change, state: unopposed(change, progress, closed) }
-  })
-
-  spec was = entries
-  open = List.filled_by(entries.size, at => at).filter(at => entries[at].state is :open(_, _))
-  for i, settled in widths.settle(ahead, open.map(at => entries[at].demand(known))) {
-    invariant every entry in entries { entry.heeds(known) }
-    invariant every at in open { entries[at].change == edits_of(was)[at] }
-
-    if edit entries[open[i]].state is :open(_, fate) { fate = settled }
-  }
-
-  entries
-}
-
-// The state of an edit that isn't withdrawn, if it had no rivals and no width limits to meet.
-// A request that the mill has closed keeps the mill's reason, unless it has come true after all:
-// the mill rolled it as asked anyway, or the slabs that it left out of a batch are canceled.
-fn unopposed(change: Edit, progress: Progress, closed: Map<EditId, Reason>) -> State {
-  proved require if change.request is :cancel(slab) { not progress.is_waiting(slab) }
-  claim result.follows_from(progress, change.request)
-  claim match result {
-    :withdrawn(_) => false
-    :closed(reason) => closed.get(change.id) == reason
-    :decided(outcome) => outcome.is_granted() or not closed.has(change.id)
-    :open(_, fate) =>
-      fate is :kept and not closed.has(change.id) and change.request is :before(_, _) | :together(_)
-  }
-
-  claim if change.request is :withdraw(_) { result == :decided(:kept) }
-
-  left = salvage.remainder(progress, change.request)
-  if not left.has_come_true() and closed.get(change.id) is some(reason) { return :closed(reason) }
-  match left.rule {
-    some(rule) => :open(Bid { rule, if_kept: left.outcome }, :kept)
-    none => :decided(left.outcome)
-  }
-}
-
-fn Entry.demand(self, known: History) -> Demand {
-  :open(bid, _) = @state else panic("only an open request is a demand")
-  Demand {
-    rule: bid.rule,
-    is_forced: @change.is_forced,
-    is_new: not @change.is_forced and known.is_new(@change.id),
-  }
-}
-
-fn Entry.kept_rule(self) -> Rule? {
-  if @state is :open(bid, :kept) { bid.rule } else { none }
-}
-
 // The search only proposes positions, so no mistake in it can lose or repeat a slab.
 fn in_order(waiting: [Slab], rules: [Rule]) -> List<Slab> {
   proved require waiting.all_distinct(slab => slab)
@@ -232,35 +133,16 @@ pub fn Plan.verdicts(self) -> List<Verdict> {
   claim every verdict in result { bears_out(@queue, verdict.change.request, verdict.outcome) }
 
   // Each outcome is the one that its entry's state calls for.
-  claim every at in 0..@entries.size { @is_fair(at, result[@entries.size - 1 - at].outcome) }
+  claim every at in 0..@entries.size {
+    is_fair(@entries, at, result[@entries.size - 1 - at].outcome)
+  }
 
   var verdicts = List<Verdict>()
   for at, entry in reverse @entries {
-    verdicts.push(Verdict { change: entry.change, outcome: @outcome(at) })
+    verdicts.push(Verdict { change: entry.change, outcome: judging.outcome(@entries, at) })
   }
 
   verdicts
-}
-
-// Finding a loser's rivals is slow, so it's left until someone asks.
-fn Plan.outcome(self, at: Int) -> Outcome {
-  claim @is_fair(at, result)
-
-  match @entries[at].state {
-    :withdrawn(by) => :dropped(:withdrawn(by))
-    :closed(reason) => :dropped(reason)
-    :decided(outcome) => outcome
-    :open(bid, :kept) => bid.if_kept
-
-    // A late batch is still called late when what's left of it loses.
-    :open(bid, _) if bid.if_kept is :salvaged(:too_late(slab)) => :dropped(:too_late(slab))
-    :open(_, :too_steep(violation)) => :dropped(:too_steep(violation))
-    :open(bid, :overruled) => {
-      winners = @entries[..at].filter(entry => entry.state is :open(_, :kept))
-      rivals = conflicts.rivals(bid.rule, winners.filter_map(entry => entry.kept_rule()))
-      :dropped(:overruled(rivals.map(position => winners[position].change.id)))
-    }
-  }
 }
 
 // The fact that the mill records when it starts the first waiting slab, if there is one.
@@ -289,7 +171,7 @@ pub fn Plan.next_start(self) -> Start? {
   slab = try @queue.get(@started_count)
   var start = Start { position: @started_count, slab, heard: @heard, displaced: @next_displaced }
   for at, entry in @entries {
-    if entry.is_closed_by_starting(slab) and @outcome(at) is :dropped(reason) {
+    if is_closed_by_starting(entry, slab) and judging.outcome(@entries, at) is :dropped(reason) {
       start.closed.push((entry.change.id, reason))
     }
   }
@@ -298,10 +180,34 @@ pub fn Plan.next_start(self) -> Start? {
 }
 
 // Any start makes a drop for width final. An overruled request is open until it's out of reach.
-fn Entry.is_closed_by_starting(self, slab: Slab) -> Bool {
-  match @state {
+fn is_closed_by_starting(entry: Entry, slab: Slab) -> Bool {
+  match entry.state {
     :open(_, :too_steep(_)) => true
     :open(bid, :overruled) => bid.rule.is_broken_by_starting(slab)
     else => false
+  }
+}
+
+// Any reason that the entry gives is true of the queue, which does whatever the entry promises.
+spec fn is_true_of(entry: Entry, queue: [Slab], started_count: Int) -> Bool {
+  match entry.state {
+    // These promise nothing, and it takes a history to show why.
+    :withdrawn(_) | :closed(_) => true
+    :decided(outcome) => explains(queue, started_count, entry.change.request, outcome)
+      and bears_out(queue, entry.change.request, outcome)
+    :open(bid, fate) => explains(queue, started_count, entry.change.request, bid.if_kept)
+      and if fate is :kept { bears_out(queue, entry.change.request, bid.if_kept) }
+  }
+}
+
+spec fn belongs_in_queue(known: History, slab: Slab) -> Bool {
+  slab < known.site.slabs.size and (known.has_started(slab) or not has_cancel_request(known, slab))
+}
+
+spec fn Plan.can_close(self, id: EditId, reason: Reason) -> Bool {
+  any at, entry in @entries {
+    entry.change.id == id
+      and entry.state is :open(_, :overruled | :too_steep(_))
+      and is_fair(@entries, at, :dropped(reason))
   }
 }

@@ -40,7 +40,8 @@ pub proof fn reasons_are_true(known: History, merged: Plan, verdicts: List<Verdi
 
   spec last = verdicts.size - 1
   prove every i, entry in merged.entries {
-    verdicts[last - i].change == entry.change and merged.is_fair(i, verdicts[last - i].outcome)
+    verdicts[last - i].change == entry.change
+      and is_fair(merged.entries, i, verdicts[last - i].outcome)
   }
 }
 
@@ -60,31 +61,8 @@ pub proof fn withdrawals_are_reported(
   claim if verdicts[at].change.request is :withdraw(_) { verdicts[at].outcome is :kept }
 }
 
-// The entry's state is one that the history allows.
-spec fn Entry.heeds(self, known: History) -> Bool {
-  // An entry is withdrawn just if its edit is, and a withdrawal is always kept.
-  if @state is :withdrawn(by) { return known.is_withdrawn_by(@change.id, by) }
-  if known.is_withdrawn(@change.id) { return false }
-  if @change.request is :withdraw(_) { return @state == :decided(:kept) }
-
-  // It's only closed if one of the mill's starts says so, and then it stays closed unless it has
-  // come true, whatever else has been edited.
-  if was_closed(known, @change.id) {
-    return @state is :closed(_) or (@state is :decided(outcome) and outcome.is_granted())
-  }
-
-  @state is not :closed(_)
-    and if @state is :open(_, :too_steep(_)) { can_be_too_steep(known.site.value, @change) }
-}
-
 spec fn is_rightly_too_steep(site: Plant, loser: Verdict) -> Bool {
   loser.outcome is :dropped(:too_steep(_)) and can_be_too_steep(site, loser.change)
-}
-
-spec fn can_be_too_steep(site: Plant, change: Edit) -> Bool {
-  site.limits.is_enforced
-    and not change.is_forced
-    and change.request is :before(_, _) | :together(_)
 }
 
 spec fn blames_newer_winners(verdicts: [Verdict], loser: Verdict) -> Bool {
@@ -94,52 +72,6 @@ spec fn blames_newer_winners(verdicts: [Verdict], loser: Verdict) -> Bool {
         and winner.change.outranks(loser.change)
         and winner.outcome is not :dropped(_)
     }
-  }
-}
-
-spec fn Plan.is_fair(self, at: Int, outcome: Outcome) -> Bool {
-  entry = @entries.get(at) else return false
-  match entry.state {
-    :withdrawn(by) => outcome == :dropped(:withdrawn(by))
-    :closed(reason) => outcome == :dropped(reason)
-    :decided(decided) => outcome == decided
-    :open(bid, :kept) => outcome == bid.if_kept
-    :open(bid, fate) => outcome is :dropped(reason) and match reason {
-      :overruled(rivals) => every id in rivals {
-        any i in 0..at {
-          @entries[i].change.id == id and @entries[i].state is :open(_, :kept)
-        }
-      }
-      :too_steep(violation) => fate == :too_steep(violation)
-      else => bid.if_kept == :salvaged(reason)
-    }
-  }
-}
-
-spec fn Plan.can_close(self, id: EditId, reason: Reason) -> Bool {
-  any at, entry in @entries {
-    entry.change.id == id
-      and entry.state is :open(_, :overruled | :too_steep(_))
-      and @is_fair(at, :dropped(reason))
-  }
-}
-
-spec fn State.follows_from(self, progress: Progress, request: Request) -> Bool {
-  match self {
-    :withdrawn(_) | :closed(_) => true
-    :decided(outcome) => is_enough(progress, Remainder { outcome }, request)
-      and accounts_for(progress, outcome, request)
-    :open(bid, _) => is_enough(
-      progress,
-      Remainder { outcome: bid.if_kept, rule: bid.rule },
-      request,
-    ) and accounts_for(progress, bid.if_kept, request)
-  }
-}
-
-spec fn was_closed(known: History, id: EditId) -> Bool {
-  any start in known.starts {
-    any closing in start.closed { closing.0 == id }
   }
 }
 
@@ -158,7 +90,7 @@ proof fn verdicts_hold(known: History, progress: Progress, entries: [Entry], que
     if entry.kept_rule() is some(rule) { rule.is_obeyed_by(queue[progress.started.size..]) }
   }
 
-  claim every entry in entries { entry.is_true_of(queue, progress.started.size) }
+  claim every entry in entries { is_true_of(entry, queue, progress.started.size) }
 
   // A request names only real slabs.
   prove every entry in entries { entry.change.request.makes_sense(known.site.slabs.size) }
