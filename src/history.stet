@@ -131,6 +131,9 @@ pub fn History.started(self) -> List<Slab> {
   @starts.map(start => start.slab)
 }
 
+// The slabs that have lost their place.
+pub fn History.displaced(self) -> Set<Slab> { Set.of(@starts.flat_map(start => start.displaced)) }
+
 // Whether the mill hadn't heard of the edit at its latest start. Before any start, no edit is new.
 pub fn History.is_new(self, id: EditId) -> Bool {
   @starts.last() is some(latest) and id.number > latest.heard[id.author]
@@ -240,9 +243,11 @@ pub fn History.newest_first(self) -> List<Edit> {
   claim every change: Edit { result.has(change) == @has_edit(change) }
   claim is_newest_first(result)
 
-  oldest_first = @edits.flatten().sorted_by(made => made.rank())
+  var edits = @edits.flatten()
+  edits.sort_by(made => made.rank())
   proof ids_differ(@edits)
-  oldest_first.reversed()
+  edits.reverse()
+  edits
 }
 
 proof fn ids_differ(edits: [List<Edit>]) {

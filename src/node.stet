@@ -8,6 +8,7 @@ import ./facts { Edit, Fact, NodeId, Request, Start }
 import ./history { History, Version, keeps_all }
 import ./plan { Plan }
 import ./plant { Plant, Slab }
+import ./starts
 
 pub type Message = ask(Version) | tell(List<Fact>)
 
@@ -103,7 +104,7 @@ pub fn Node.start_next(edit self) -> Fact? {
   // From now on, the edits that are new are just those that the mill hasn't heard of yet.
   claim if result is some(:started(start)) { start.heard == (old @known).version().edits }
 
-  @originate(:started(try @current_plan().next_start()))
+  @originate(:started(try starts.next_start(@known)))
 }
 
 fn Node.originate(edit self, take fact: Fact) -> Fact {

@@ -6,7 +6,7 @@ import ./history { History }
 import ./models { can_follow, first_slabs, position, random_request, random_withdrawal, safe_plant }
 import ./node
 import ./plan
-import ./plant { Neighbors }
+import ./plant { Neighbors, Plant }
 import ./report
 
 test "slabs lose their place as the rule says, and then count as last for every rule" (seed: u64) {

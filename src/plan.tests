@@ -1,6 +1,7 @@
 import random { Rng }
-import ./facts { Request }
+import ./facts { EditId, Request }
 import ./models { after_last_split, every_order, first_slabs, grants, level_plant, random_request }
+import ./starts
 
 fn ask(edit known: History, request: Request) -> EditId {
   change = known.next_edit(1, request)
@@ -9,7 +10,7 @@ fn ask(edit known: History, request: Request) -> EditId {
 }
 
 fn start_next(edit known: History) {
-  if merge(known).next_start() is some(start) { expect known.learn(:started(start)) }
+  if starts.next_start(known) is some(start) { expect known.learn(:started(start)) }
 }
 
 fn outcomes(known: History) -> List<Outcome> {
@@ -92,7 +93,7 @@ test "a slab whose place has been rolled past returns as the next, and its reque
 }
 
 test "an empty queue has nothing to start" {
-  expect merge(History(level_plant(0), 1)).next_start() is none
+  expect starts.next_start(History(level_plant(0), 1)) is none
 }
 
 fn random_history(edit rng: Rng, slab_count: Size) -> History {

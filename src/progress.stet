@@ -16,6 +16,7 @@ pub fn progress_of(known: History) -> Progress {
   claim every at, start in known.starts { result.started.get(start.slab) == at }
 
   var started = Map<Slab, Int>()
+  started.reserve(known.starts.size)
   for at, start in known.starts {
     invariant started.size == at
     invariant every i in 0..at { started.get(known.starts[i].slab) == i }

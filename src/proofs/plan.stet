@@ -1,4 +1,5 @@
-// What holds from a history all the way to its verdicts, and the terms that the proofs need.
+// What holds from a history all the way to its verdicts. The only terms here are those that
+// nothing else uses: each of the others is in the module whose claims first need it.
 part of plan
 
 // Nodes that know the same facts settle every contradiction the same way.
@@ -76,8 +77,14 @@ spec fn blames_newer_winners(verdicts: [Verdict], loser: Verdict) -> Bool {
 }
 
 // Each entry is true of any queue that fits the progress and obeys the kept rules.
-proof fn verdicts_hold(known: History, progress: Progress, entries: [Entry], queue: List<Slab>) {
-  require progress.fits(queue)
+proof fn entries_are_true(
+  known: History,
+  progress: Progress,
+  entries: [Entry],
+  queue: List<Slab>,
+  ordered: [Slab],
+) {
+  require progress.fits(queue), queue[progress.started.size..] == ordered
   require every slab: Slab {
     if slab < known.site.slabs.size { queue.has(slab) or progress.canceled.has(slab) }
   }
@@ -87,14 +94,23 @@ proof fn verdicts_hold(known: History, progress: Progress, entries: [Entry], que
   }
 
   require every entry in entries {
-    if entry.kept_rule() is some(rule) { rule.is_obeyed_by(queue[progress.started.size..]) }
+    if entry.kept_rule() is some(rule) { rule.is_obeyed_by(ordered) }
   }
 
-  claim every entry in entries { is_true_of(entry, queue, progress.started.size) }
+  claim every entry in entries { is_true_of(entry, queue, progress.started.size) } by {
+    // A request names only real slabs, so each of them is queued or canceled.
+    prove entry.change.request.makes_sense(known.site.slabs.size)
+    prove progress.has_the_rest(queue, entry.change.request.slabs())
+    entry_is_true(progress, entry, queue)
+  }
+}
 
-  // A request names only real slabs.
-  prove every entry in entries { entry.change.request.makes_sense(known.site.slabs.size) }
+proof fn entry_is_true(progress: Progress, entry: Entry, queue: List<Slab>) {
+  spec request = entry.change.request
 
-  // So each of them is queued or canceled.
-  prove every entry in entries { progress.has_the_rest(queue, entry.change.request.slabs()) }
+  require progress.fits(queue), progress.has_the_rest(queue, request.slabs())
+  require request.slabs().all_distinct(slab => slab), entry.state.follows_from(progress, request)
+  require if entry.kept_rule() is some(rule) { rule.is_obeyed_by(queue[progress.started.size..]) }
+
+  claim is_true_of(entry, queue, progress.started.size)
 }
