@@ -84,7 +84,7 @@ pub data Start {
   slab: Slab,
   heard: List<Size>,  // How many of each author's edits the mill had heard of.
   closed: List<(EditId, Reason)> = [],
-  displaced: List<Slab> = [],  // The canceled slabs that lose their place with this start.
+  lost_places: List<Slab> = [],  // The canceled slabs that lose their place with this start.
 }
 
 pub type Fact = edited(Edit) | started(Start)

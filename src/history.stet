@@ -70,7 +70,7 @@ pub spec fn same_plant(one: History, other: History) -> Bool {
   one.site == other.site and one.edits.size == other.edits.size
 }
 
-// A history that knows all of another's facts has them in the same places.
+// A history that knows all of another's facts has them at the same positions.
 pub proof fn knowing_more_keeps_all(was: History, now: History) {
   require same_plant(was, now)
   require every fact: Fact {
@@ -132,7 +132,9 @@ pub fn History.started(self) -> List<Slab> {
 }
 
 // The slabs that have lost their place.
-pub fn History.displaced(self) -> Set<Slab> { Set.of(@starts.flat_map(start => start.displaced)) }
+pub fn History.lost_places(self) -> Set<Slab> {
+  Set.of(@starts.flat_map(start => start.lost_places))
+}
 
 // Whether the mill hadn't heard of the edit at its latest start. Before any start, no edit is new.
 pub fn History.is_new(self, id: EditId) -> Bool {

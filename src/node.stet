@@ -53,7 +53,7 @@ pub proof fn recovery_restores_the_node(was: Node, journal: [Fact]) {
 }
 
 pub fn Node.current_plan(self) -> Plan {
-  // A slab that this node has ever known to have started is still in the same place.
+  // A slab that this node has ever known to have started is still at the same position.
   claim every earlier: History {
     if keeps_all(earlier, @known) { begins_with(result.queue, earlier.starts) }
   }

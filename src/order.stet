@@ -62,23 +62,25 @@ fn leads(batch: [Slab], order: [Slab]) -> Bool {
 pub fn arrange(slabs: [Slab], rules: [Rule]) -> List<Slab>? {
   lowest = slabs.min() else return []
   highest = slabs.max() else return []
-  var places = List.filled(highest - lowest + 1, Place(0))
-  for place, slab in slabs { places[slab - lowest] = place }
+  var item_of = List.filled(highest - lowest + 1, Item(0))
+  for item, slab in slabs { item_of[slab - lowest] = item }
 
   var problem = Problem { slabs: slabs.list() }
   for rule in rules {
     match rule {
-      :before(first, second) =>
-        problem.pairs.push(Pair { first: places[first - lowest], second: places[second - lowest] })
+      :before(first, second) => problem.pairs.push(Pair {
+        first: item_of[first - lowest],
+        second: item_of[second - lowest],
+      })
       :together(batch) | :next(batch) =>
-        problem.batches.push(batch.map(slab => places[slab - lowest]))
+        problem.batches.push(batch.map(slab => item_of[slab - lowest]))
     }
 
     // An unbroken batch is at the front once any one of its slabs precedes all the others.
     if rule is :next(batch) {
       for second, slab in slabs {
         if not batch.has(slab) {
-          problem.pairs.push(Pair { first: places[batch[0] - lowest], second })
+          problem.pairs.push(Pair { first: item_of[batch[0] - lowest], second })
         }
       }
     }
@@ -87,11 +89,11 @@ pub fn arrange(slabs: [Slab], rules: [Rule]) -> List<Slab>? {
   solve(problem)
 }
 
-// A position in a problem's `slabs`. Enforcing the width limits takes thousands of searches, so
-// they work with these, which can index a list where a slab would need a map.
-type Place = Size
+// A slab's index in one problem's `slabs`. Enforcing the width limits takes thousands of searches,
+// so they work with items, which can index a list where a slab would need a map.
+pub type Item = Size
 
-data Problem { slabs: List<Slab>, pairs: List<Pair> = [], batches: List<List<Place>> = [] }
+data Problem { slabs: List<Slab>, pairs: List<Pair> = [], batches: List<List<Item>> = [] }
 
 fn solve(take problem: Problem) -> List<Slab>? {
   size = problem.slabs.size
@@ -115,17 +117,17 @@ fn solve(take problem: Problem) -> List<Slab>? {
 fn linked_blocks(problem: Problem) -> List<Block> {
   var links = UnionFind.new()
   for batch in problem.batches {
-    for place in batch { _ = links.union(batch[0], place) }
+    for item in batch { _ = links.union(batch[0], item) }
   }
 
   var blocks = List<Block>(), number_of_root = List.filled<Int?>(problem.slabs.size, none)
-  for place in 0..problem.slabs.size {
-    root = links.find(place)
+  for item in 0..problem.slabs.size {
+    root = links.find(item)
     if number_of_root[root] is some(number) {
-      blocks[number].push(place)
+      blocks[number].push(item)
     } else {
       number_of_root[root] = blocks.size
-      blocks.push([place])
+      blocks.push([item])
     }
   }
 
@@ -136,12 +138,13 @@ fn linked_blocks(problem: Problem) -> List<Block> {
 // taken care of the rest.
 fn divide(problem: Problem, take blocks: List<Block>) -> List<Problem> {
   numbers = block_numbers(blocks)
-  var inner = List<Problem>(), places = List.filled(problem.slabs.size, Place(0))
+  var inner = List<Problem>(), inner_item = List.filled(problem.slabs.size, Item(0))
   for block in take blocks {
+    // To save a list, the block's items are replaced by their slabs, one at a time.
     var slabs = block
     slabs.sort()
     for at, edit each in slabs {
-      places[each] = at
+      inner_item[each] = at
       each = problem.slabs[each]
     }
 
@@ -151,28 +154,31 @@ fn divide(problem: Problem, take blocks: List<Block>) -> List<Problem> {
   for pair in problem.pairs {
     number = numbers[pair.first]
     if numbers[pair.second] != number { continue }
-    inner[number].pairs.push(Pair { first: places[pair.first], second: places[pair.second] })
+    inner[number].pairs.push(Pair {
+      first: inner_item[pair.first],
+      second: inner_item[pair.second],
+    })
   }
 
   for batch in problem.batches {
     number = numbers[batch[0]]
-    if batch.all(place => numbers[place] == number) {
-      inner[number].batches.push(batch.map(place => places[place]))
+    if batch.all(item => numbers[item] == number) {
+      inner[number].batches.push(batch.map(item => inner_item[item]))
     }
   }
 
   inner
 }
 
-data Pair { first: Place, second: Place }
+data Pair { first: Item, second: Item }
 
-// Slabs that are rolled back to back, in an order that's still to be worked out.
-type Block = List<Place>
+// Items that are rolled back to back, in an order that's still to be worked out.
+pub type Block = List<Item>
 
 fn block_numbers(blocks: [Block]) -> List<Int> {
   var numbers = List.filled(blocks.sum(block => block.size), 0)
   for number, block in blocks {
-    for place in block { numbers[place] = number }
+    for item in block { numbers[item] = number }
   }
 
   numbers

@@ -92,8 +92,8 @@ test "a long chain of overlapping batches is arranged, in whatever order they co
   positions = Map.of_pairs(List.filled_by(order.size, at => (order[at], at)))
   for rule in rules {
     :together(batch) = rule else panic("every rule is a batch")
-    places = batch.map(slab => positions[slab]).sorted()
-    expect places.last() == places[0] + batch.size - 1
+    run = batch.map(slab => positions[slab]).sorted()
+    expect run.last() == run[0] + batch.size - 1
   }
 }
 

@@ -1,5 +1,5 @@
-// Compares a mill with the rule in NOTES.md, and with one whose plant lists the displaced slabs
-// last.
+// Compares a mill with the rule in NOTES.md, and with one whose plant lists last the slabs that
+// have lost their place.
 import random
 import ./facts { Edit, Reason, Request, Start, mill }
 import ./history { History }
@@ -37,7 +37,7 @@ test "slabs lose their place as the rule says, and then count as last for every 
             and not can_follow(site.value, start.slab, slab)
             and not lost.has(slab)
         )
-        expect start.displaced == expected
+        expect start.lost_places == expected
         lost.extend(expected)
       }
     }
@@ -66,7 +66,12 @@ fn renumbered(known: History, original: [Slab]) -> History {
 
   for start in known.starts {
     closed = start.closed.map(((id, reason)) => (id, renumbered_reason(reason, numbers)))
-    expect same.learn(:started(Start { ..start, slab: numbers[start.slab], closed, displaced: [] }))
+    expect same.learn(:started(Start {
+      ..start,
+      slab: numbers[start.slab],
+      closed,
+      lost_places: [],
+    }))
   }
 
   same

@@ -76,7 +76,7 @@ fn waiting_slabs(known: History, progress: Progress) -> List<Slab> {
       == if slab < known.site.slabs.size and progress.is_waiting(slab) { 1 } else { 0 }
   }
 
-  places.in_original_order(progress.waiting(known.site.slabs.size), known.displaced())
+  places.in_original_order(progress.waiting(known.site.slabs.size), known.lost_places())
 }
 
 // The search only proposes positions, so no mistake in it can lose or repeat a slab.

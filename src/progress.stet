@@ -81,7 +81,7 @@ pub spec fn has_cancel_request(known: History, slab: Slab) -> Bool {
   any made in known.edits { cancels(known, made, slab) }
 }
 
-// The queue has the started slabs in their places, and then only waiting ones.
+// The queue has the started slabs at their positions, and then only waiting ones.
 pub spec fn Progress.fits(self, queue: [Slab]) -> Bool {
   @started.size <= queue.size
     and every at in 0..@started.size { @started.get(queue[at]) == at }

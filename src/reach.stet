@@ -4,19 +4,19 @@ import ./order { Rule }
 import ./plant { Neighbors, Slab }
 
 pub type Reach {
-  places: Map<Slab, Place>,
+  turns: Map<Slab, Turn>,
   footprints: List<Footprint>,  // One for each rule.
 }
 
-// A waiting slab's position in the original order, or else `front`.
-type Place = Int
+// When a waiting slab would roll if no rule moved any, counting from 0, or else `front`.
+type Turn = Int
 
-const front: Place = -1  // The slab that the mill started last.
+const front: Turn = -1  // The slab that the mill started last.
 
 // A part of the original order, including both ends.
-data Stretch { first: Place, last: Place }
+data Stretch { first: Turn, last: Turn }
 
-data Footprint { kind: Kind, places: List<Place>, stretch: Stretch }
+data Footprint { kind: Kind, turns: List<Turn>, stretch: Stretch }
 
 type Kind =
   | true_put  // The original order already obeys it.
@@ -25,31 +25,31 @@ type Kind =
 
 // `waiting` is in the original order.
 pub fn Reach.new(last_started: Slab?, waiting: [Slab], rules: [Rule]) -> Reach {
-  var places = Map.of_pairs(List.filled_by(waiting.size, at => (waiting[at], at)))
-  if last_started is some(slab) { places[slab] = front }
-  Reach { footprints: rules.map(rule => footprint_of(rule, places)), places }
+  var turns = Map.of_pairs(List.filled_by(waiting.size, at => (waiting[at], at)))
+  if last_started is some(slab) { turns[slab] = front }
+  Reach { footprints: rules.map(rule => footprint_of(rule, turns)), turns }
 }
 
-fn footprint_of(rule: Rule, place_of: Map<Slab, Place>) -> Footprint {
-  places: List<Place> = match rule {
-    :before(first, second) => [place_of[first], place_of[second]]
-    :together(batch) => batch.map(slab => place_of[slab])
-    :next(batch) => batch.map(slab => place_of[slab]) + [front]
+fn footprint_of(rule: Rule, turn_of: Map<Slab, Turn>) -> Footprint {
+  turns: List<Turn> = match rule {
+    :before(first, second) => [turn_of[first], turn_of[second]]
+    :together(batch) => batch.map(slab => turn_of[slab])
+    :next(batch) => batch.map(slab => turn_of[slab]) + [front]
   }
 
   kind: Kind = match rule {
-    :before(_, _) if places[0] < places[1] => :true_put
+    :before(_, _) if turns[0] < turns[1] => :true_put
     :before(_, _) | :next(_) => :pull
     :together(_) => :batch
   }
 
-  Footprint { kind, stretch: stretch_between(places), places }
+  Footprint { kind, stretch: stretch_between(turns), turns }
 }
 
 // For each rule, whether leaving it out could change whether the pair are neighbors, even along
 // with others. That includes letting an overruled rule come back.
 pub fn Reach.bearing_on(self, pair: Neighbors, is_left_out: [Bool]) -> List<Bool> {
-  ends = stretch_between([@places[pair.from], @places[pair.to]])
+  ends = stretch_between([@turns[pair.from], @turns[pair.to]])
 
   // No slab moves into this stretch or out of it, so a true put that leaves it stays true.
   outer = @grow(
@@ -95,15 +95,15 @@ fn Reach.grow(
 }
 
 fn Footprint.count_in(self, stretch: Stretch) -> Int {
-  @places.count(place => stretch.first <= place <= stretch.last)
+  @turns.count(turn => stretch.first <= turn <= stretch.last)
 }
 
 fn Footprint.is_batch_of_all(self, stretch: Stretch) -> Bool {
   @kind is :batch and @count_in(stretch) == stretch.last - stretch.first + 1
 }
 
-fn stretch_between(places: [Place]) -> Stretch {
-  Stretch { first: places.min() else panic("no slabs"), last: places.max() else panic("no slabs") }
+fn stretch_between(turns: [Turn]) -> Stretch {
+  Stretch { first: turns.min() else panic("no slabs"), last: turns.max() else panic("no slabs") }
 }
 
 fn Stretch.overlaps(self, other: Stretch) -> Bool { @first <= other.last and other.first <= @last }

@@ -26,7 +26,7 @@ pub fn next_start(known: History) -> Start? {
     slab,
     heard: known.version().edits,
     closed: closed_by_starting(slab, merged.entries),
-    displaced: places.displaced_by(known, waiting),
+    lost_places: places.lost_by_starting(known, waiting),
   }
 }
 
