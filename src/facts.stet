@@ -1,5 +1,5 @@
 // What nodes tell each other and save. A fact never changes once it's made.
-import ./plant { Neighbors, Slab }
+import ./plant { Slab, Violation }
 
 pub type NodeId = Size
 
@@ -73,7 +73,7 @@ pub type Reason =
   | too_late(Slab)  // The mill had already started this slab, or last split the batch after it.
   | canceled(Slab)
   | overruled(List<EditId>)  // It contradicts these newer edits, taken together.
-  | too_steep(Neighbors)     // It would break a width limit between these slabs.
+  | too_steep(Violation)     // It would break a width limit between these slabs.
   | withdrawn(by: EditId)
 
 // The mill started `slab` at `position` in the queue. `closed` has the requests that it had already

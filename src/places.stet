@@ -55,7 +55,7 @@ pub fn lost_by_starting(known: History, waiting: [Slab]) -> List<Slab> {
     }
 
     if is_started[slab] or lost.has(slab) { continue }
-    if not known.site.width_violations([waiting[0], slab]).is_empty() { losers.push(slab) }
+    if not known.site.find_violations([waiting[0], slab]).is_empty() { losers.push(slab) }
   }
 
   losers

@@ -6,7 +6,7 @@ import ./history { History }
 import ./models { can_follow, first_slabs, position, random_request, random_withdrawal, safe_plant }
 import ./node
 import ./plan
-import ./plant { Neighbors, Plant }
+import ./plant { Plant, Violation }
 import ./report
 
 test "slabs lose their place as the rule says, and then count as last for every rule" (seed: u64) {
@@ -81,7 +81,8 @@ fn renumbered_reason(reason: Reason, numbers: [Slab]) -> Reason {
   match reason {
     :too_late(slab) => :too_late(numbers[slab])
     :canceled(slab) => :canceled(numbers[slab])
-    :too_steep(pair) => :too_steep(Neighbors { from: numbers[pair.from], to: numbers[pair.to] })
+    :too_steep(violation) =>
+      :too_steep(Violation { from: numbers[violation.from], to: numbers[violation.to] })
     :overruled(_) | :withdrawn(_) => reason
   }
 }

@@ -12,14 +12,15 @@ pub data Limits { widen: Millimeters, narrow: Millimeters, is_enforced: Bool = f
 pub data SlabDetails { name: Text, width: Millimeters }
 pub data Plant { slabs: List<SlabDetails>, limits: Limits }
 
-// `to` is rolled just after `from`.
-pub data Neighbors { from: Slab, to: Slab }
+// `to` is rolled just after `from`, and the change in width is beyond the limits. It's the same
+// violation wherever in a queue the two slabs are.
+pub data Violation { from: Slab, to: Slab }
 
-// The slab at `position` in a queue is `change` wider than the one before it, or if that's
-// negative, narrower.
-pub data Violation { position: Int, change: Int }
+// Where a violation was found in one queue. Its second slab is at `position`, and is `change` wider
+// than the first, or if that's negative, narrower.
+pub data Finding { violation: Violation, position: Int, change: Int }
 
-pub fn Plant.width_violations(self, queue: [Slab]) -> List<Violation> {
+pub fn Plant.find_violations(self, queue: [Slab]) -> List<Finding> {
   require every slab in queue { slab < @slabs.size }
 
   claim every at in 1..queue.size {
@@ -28,18 +29,19 @@ pub fn Plant.width_violations(self, queue: [Slab]) -> List<Violation> {
     }
   }
 
-  claim every found in result { is_violation(self, queue, found) }
+  claim every found in result { is_true_finding(self, queue, found) }
   claim every at in 1..result.size { result[at - 1].position < result[at].position }
 
-  var violations = List<Violation>()
+  var findings = List<Finding>()
   for position in 1..queue.size {
-    change = @slabs[queue[position]].width - @slabs[queue[position - 1]].width
+    (from, to) = (queue[position - 1], queue[position])
+    change = @slabs[to].width - @slabs[from].width
     if change > @limits.widen or -change > @limits.narrow {
-      violations.push(Violation { position, change })
+      findings.push(Finding { violation: Violation { from, to }, position, change })
     }
   }
 
-  violations
+  findings
 }
 
 spec fn width_at(plant: Plant, queue: [Slab], at: Int) -> Int { plant.slabs[queue[at]].width }
@@ -51,8 +53,10 @@ pub spec fn is_too_steep(plant: Plant, queue: [Slab], at: Int) -> Bool {
     <= previous + plant.limits.widen)
 }
 
-spec fn is_violation(plant: Plant, queue: [Slab], found: Violation) -> Bool {
+spec fn is_true_finding(plant: Plant, queue: [Slab], found: Finding) -> Bool {
   1 <= found.position < queue.size
+    and found.violation.from == queue[found.position - 1]
+    and found.violation.to == queue[found.position]
     and is_too_steep(plant, queue, found.position)
     and width_at(plant, queue, found.position - 1) + found.change
       == width_at(plant, queue, found.position)

@@ -1,7 +1,7 @@
 // Finds the rules that can bear on whether two slabs are neighbors, so that the search for what to
 // drop needn't try the others.
 import ./order { Rule }
-import ./plant { Neighbors, Slab }
+import ./plant { Slab }
 
 pub type Reach {
   turns: Map<Slab, Turn>,
@@ -46,10 +46,10 @@ fn footprint_of(rule: Rule, turn_of: Map<Slab, Turn>) -> Footprint {
   Footprint { kind, stretch: stretch_between(turns), turns }
 }
 
-// For each rule, whether leaving it out could change whether the pair are neighbors, even along
-// with others. That includes letting an overruled rule come back.
-pub fn Reach.bearing_on(self, pair: Neighbors, is_left_out: [Bool]) -> List<Bool> {
-  ends = stretch_between([@turns[pair.from], @turns[pair.to]])
+// For each rule, whether leaving it out could change whether `to` comes just after `from`, even
+// along with others. That includes letting an overruled rule come back.
+pub fn Reach.bearing_on(self, from: Slab, to: Slab, is_left_out: [Bool]) -> List<Bool> {
+  ends = stretch_between([@turns[from], @turns[to]])
 
   // No slab moves into this stretch or out of it, so a true put that leaves it stays true.
   outer = @grow(

@@ -38,7 +38,7 @@ test "rules that don't bear on two slabs never decide whether they're neighbors"
     for other in [queue, queue_for(waiting, rules, is_dropped)] {
       for at in 1..other.size {
         (from, to) = (other[at - 1], other[at])
-        bears = reach.bearing_on(Neighbors { from, to }, is_dropped)
+        bears = reach.bearing_on(from, to, is_dropped)
         near =
           queue_for(waiting, rules, List.filled_by(rules.size, i => is_left_out[i] or not bears[i]))
         expect (position(near, to) == position(near, from) + 1)
@@ -59,5 +59,5 @@ test "a rule that spans a group without disturbing it doesn't bear on it" {
     Rule.next([7]),
   )
   reach = Reach(99, slabs, [:before(1, 0), :before(4, 3), :before(7, 6), spanning])
-  expect reach.bearing_on(Neighbors { from: 4, to: 3 }, [false; 4]) == [false, true, false, false]
+  expect reach.bearing_on(4, 3, [false; 4]) == [false, true, false, false]
 }

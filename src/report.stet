@@ -2,7 +2,7 @@
 import unicode
 import ./facts { Edit, EditId, Reason, Request }
 import ./plan { Plan, Verdict }
-import ./plant { Plant, Slab, Violation }
+import ./plant { Finding, Plant, Slab }
 import ./salvage { Outcome }
 
 pub fn describe(site: Plant, node_names: [Text], merged: Plan) -> Text {
@@ -15,7 +15,7 @@ pub fn describe(site: Plant, node_names: [Text], merged: Plan) -> Text {
     edits: Map.of(verdicts, verdict => (verdict.change.id, verdict.change)),
   }
 
-  violations = site.width_violations(merged.queue).map(found => writer.violation(found))
+  violations = site.find_violations(merged.queue).map(found => writer.finding(found))
 
   var text = section("Queue", writer.queue_lines()) + section("Width violations", violations)
   for heading in Heading.all {
@@ -64,9 +64,9 @@ fn Writer.queue_lines(self) -> List<Text> {
   unicode.format_table(rows, [:right, :left, :right]).lines().map(line => Text(line))
 }
 
-fn Writer.violation(self, found: Violation) -> Text {
-  from = @name(@merged.queue[found.position - 1])
-  to = @name(@merged.queue[found.position])
+fn Writer.finding(self, found: Finding) -> Text {
+  from = @name(found.violation.from)
+  to = @name(found.violation.to)
   (verb, amount) = @excess(found.change)
   note = if found.position < @merged.started_count { " (both have started)" } else { "" }
   "{from} to {to} {verb}s {amount}{note}"
@@ -102,9 +102,9 @@ fn Writer.reason(self, reason: Reason, request: Request) -> Text {
     (:canceled(slab), _) => "{@name(slab)} is canceled"
     (:overruled(rivals), _) => "overruled by " + rivals.map(id => @label(id)).join(" with ")
     (:withdrawn(by), _) => "withdrawn by {@label(by)}"
-    (:too_steep(pair), _) => {
-      (verb, amount) = @excess(@site.slabs[pair.to].width - @site.slabs[pair.from].width)
-      "{@name(pair.from)} to {@name(pair.to)} would {verb} {amount}"
+    (:too_steep(violation), _) => {
+      (verb, amount) = @excess(@site.slabs[violation.to].width - @site.slabs[violation.from].width)
+      "{@name(violation.from)} to {@name(violation.to)} would {verb} {amount}"
     }
   }
 }

@@ -147,7 +147,8 @@ fn expect_listed(text: Str, verdict: Verdict) {
     :salvaged(reason) | :dropped(reason) => match reason {
       :too_late(slab) => expect said.contains("had already") and said.contains("S{slab}")
       :canceled(slab) => expect said.contains("canceled") and said.contains("S{slab}")
-      :too_steep(pair) => expect said.starts_with(": S{pair.from} to S{pair.to} would ")
+      :too_steep(violation) =>
+        expect said.starts_with(": S{violation.from} to S{violation.to} would ")
       :withdrawn(by) =>
         expect said == ": withdrawn by ann #{by.number} (withdraw {verdict.change.id.number})"
       :overruled(rivals) => {

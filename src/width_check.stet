@@ -15,10 +15,10 @@ pub fn forced_queue(started: [Slab], waiting: [Slab], entries: [Entry]) -> List<
 pub fn check_widths(site: Plant, queue: [Slab], started_count: Int, forced: [Slab]) {
   claim has_only_forced_violations(site, queue, started_count, forced)
 
-  for found in site.width_violations(queue) {
+  for found in site.find_violations(queue) {
     if found.position < started_count { continue }
-    at = forced.find(queue[found.position - 1]) else panic("both queues have the same slabs")
-    if forced.get(at + 1) != queue[found.position] { panic("the queue has an avoidable violation") }
+    at = forced.find(found.violation.from) else panic("both queues have the same slabs")
+    if forced.get(at + 1) != found.violation.to { panic("the queue has an avoidable violation") }
   }
 }
 

@@ -2,7 +2,7 @@
 // the rules in NOTES.md from the top down: the two choices, and then the steps that both take.
 import ./conflicts { Referee }
 import ./order { Rule }
-import ./plant { Neighbors, Plant, Slab }
+import ./plant { Plant, Slab, Violation }
 import ./reach { Reach }
 
 // What one request still asks of the waiting slabs. It's new if it isn't forced, and the mill
@@ -12,7 +12,7 @@ pub data Demand { rule: Rule, is_forced: Bool, is_new: Bool }
 pub type Fate =
   | kept
   | overruled
-  | too_steep(Neighbors)  // The first avoidable violation that bringing it back would give.
+  | too_steep(Violation)  // The first avoidable violation that bringing it back would give.
 
 // The part of the queue that's still to be decided. `waiting` is in the original order.
 pub data Ahead { site: read Plant, last_started: Slab?, waiting: [Slab] }
@@ -31,7 +31,7 @@ pub fn settle(ahead: Ahead, demands: [Demand]) -> List<Fate> {
 }
 
 // What becomes of each demand, and the violations that are left.
-data Choice { fates: List<Fate>, violations: List<Neighbors> }
+data Choice { fates: List<Fate>, violations: List<Violation> }
 
 // All that sets the two choices apart.
 data Terms {
@@ -41,7 +41,7 @@ data Terms {
 }
 
 // A violation is always avoidable if the kept forced demands alone wouldn't give it.
-type Avoidable = as_usual | also_any_but(Set<Neighbors>)
+type Avoidable = as_usual | also_any_but(Set<Violation>)
 type Droppable = any_unforced | only_new
 
 // It treats new and old demands alike.
@@ -97,7 +97,7 @@ fn Search.new(ahead: Ahead, demands: [Demand], take terms: Terms) -> Search {
 }
 
 // A drop can let a forced demand come back, so what's avoidable differs from trial to trial.
-fn Search.avoidable(self, trial: Trial) -> List<Neighbors> {
+fn Search.avoidable(self, trial: Trial) -> List<Violation> {
   if trial.violations.is_empty() { return [] }
   forced =
     Set.of(@ahead.violations_of(@demands, at => trial.is_kept[at] and @demands[at].is_forced))
@@ -109,10 +109,10 @@ fn Search.avoidable(self, trial: Trial) -> List<Neighbors> {
 
 // The demands that could be dropped to end the violation, oldest first. Some of them may be
 // overruled for now.
-fn Search.droppable(self, trial: Trial, violation: Neighbors) -> List<Int> {
+fn Search.droppable(self, trial: Trial, violation: Violation) -> List<Int> {
   claim every at in result { 0 <= at < @demands.size and not @demands[at].is_forced }
 
-  bears_on_it = @reach.bearing_on(violation, trial.is_dropped)
+  bears_on_it = @reach.bearing_on(violation.from, violation.to, trial.is_dropped)
   indexes(@demands)
     .filter(at => bears_on_it[at] and not @demands[at].is_forced and not trial.is_dropped[at])
     .filter(at => @terms.droppable is :any_unforced or @demands[at].is_new)
@@ -121,7 +121,7 @@ fn Search.droppable(self, trial: Trial, violation: Neighbors) -> List<Int> {
 
 // Of the drops that would each end the violation, takes the oldest that leaves the fewest. Returns
 // none if no one drop ends it.
-fn Search.drop_one(edit self, now: Trial, violation: Neighbors) -> Trial? {
+fn Search.drop_one(edit self, now: Trial, violation: Violation) -> Trial? {
   proved require spares_the_forced(now.is_dropped, @demands)
   claim if result is some(chosen) { spares_the_forced(chosen.is_dropped, @demands) }
 
@@ -140,7 +140,7 @@ fn Search.drop_one(edit self, now: Trial, violation: Neighbors) -> Trial? {
 
 // Drops the oldest demands until the violation isn't avoidable, as it can't be once none is left to
 // drop. Then it takes back those that made no difference.
-fn Search.drop_several(edit self, take trial: Trial, violation: Neighbors) -> Trial {
+fn Search.drop_several(edit self, take trial: Trial, violation: Violation) -> Trial {
   proved require spares_the_forced(trial.is_dropped, @demands)
   claim spares_the_forced(result.is_dropped, @demands)
 
@@ -167,7 +167,7 @@ fn Search.bring_back(edit self, take trial: Trial) -> Choice {
 
   loop {
     dropped = indexes(@demands).filter(at => trial.is_dropped[at])
-    var reasons = Map<Int, Neighbors>()
+    var reasons = Map<Int, Violation>()
     for at in dropped {
       restored = @restoring(trial, at)
       match @avoidable(restored).first() {
@@ -181,7 +181,7 @@ fn Search.bring_back(edit self, take trial: Trial) -> Choice {
 }
 
 // The merge as it would be if the dropped demands had never been made.
-type Trial { is_dropped: List<Bool>, is_kept: List<Bool>, violations: List<Neighbors> }
+type Trial { is_dropped: List<Bool>, is_kept: List<Bool>, violations: List<Violation> }
   claim @is_kept.size == @is_dropped.size
 
 // The later trials come from a referee, which is only quicker when there are many.
@@ -225,7 +225,7 @@ fn Search.trial(edit self, take is_dropped: List<Bool>) -> Trial {
 }
 
 // `reasons` has one for each demand that's dropped.
-fn Trial.choice(self, reasons: Map<Int, Neighbors>) -> Choice {
+fn Trial.choice(self, reasons: Map<Int, Violation>) -> Choice {
   fates = List.filled_by(@is_kept.size, at => match reasons.get(at) {
     some(violation) => Fate.too_steep(violation)
     none => by_rank(@is_kept[at])
@@ -243,13 +243,12 @@ fn by_rank(is_kept: Bool) -> Fate {
 }
 
 // The violations that would follow from rolling the waiting slabs in this order.
-fn Ahead.violations(self, take queue: List<Slab>) -> List<Neighbors> {
+fn Ahead.violations(self, take queue: List<Slab>) -> List<Violation> {
   if @last_started is some(slab) { queue.insert(0, slab) }
-  @site.width_violations(queue)
-    .map(found => Neighbors { from: queue[found.position - 1], to: queue[found.position] })
+  @site.find_violations(queue).map(found => found.violation)
 }
 
-fn Ahead.violations_of(self, demands: [Demand], is_chosen: fn(Int) -> Bool) -> List<Neighbors> {
+fn Ahead.violations_of(self, demands: [Demand], is_chosen: fn(Int) -> Bool) -> List<Violation> {
   rules = indexes(demands).filter(is_chosen).map(at => demands[at].rule)
   @violations(order.arrange(@waiting, rules) else panic("kept rules have an order"))
 }

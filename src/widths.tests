@@ -13,7 +13,7 @@ import ./salvage { Outcome }
 
 // When it's choosing again, `tolerated` has the violations that there would be without
 // `new_requests`.
-type Model { known: History, new_requests: List<EditId> = [], tolerated: List<Neighbors>? = none }
+type Model { known: History, new_requests: List<EditId> = [], tolerated: List<Violation>? = none }
 
 fn Model.withdrawal_of(self, id: EditId) -> EditId? { withdrawal_of(@known.edits[id.author], id) }
 
@@ -32,20 +32,20 @@ fn Model.merge(self, absent: [EditId]) -> Plan {
   plan.merge(plain)
 }
 
-fn Model.violations_ahead(self, merged: Plan) -> List<Neighbors> {
-  var found = List<Neighbors>()
+fn Model.violations_ahead(self, merged: Plan) -> List<Violation> {
+  var found = List<Violation>()
   for at in max(merged.started_count, 1)..merged.queue.size {
     (from, to) = (merged.queue[at - 1], merged.queue[at])
     change = @known.site.slabs[to].width - @known.site.slabs[from].width
     if not (-@known.site.limits.narrow <= change <= @known.site.limits.widen) {
-      found.push(Neighbors { from, to })
+      found.push(Violation { from, to })
     }
   }
 
   found
 }
 
-fn Model.avoidable(self, merged: Plan) -> List<Neighbors> {
+fn Model.avoidable(self, merged: Plan) -> List<Violation> {
   optional = merged.verdicts().filter(
     verdict => verdict.change.request is not :cancel(_)
       and (not verdict.change.is_forced or verdict.outcome is :dropped(_))
@@ -96,7 +96,7 @@ fn Model.dropped(self, final: [EditId], first: [EditId]) -> List<EditId> {
   }
 }
 
-fn Model.drops_for(self, violation: Neighbors, dropped: [EditId]) -> List<EditId> {
+fn Model.drops_for(self, violation: Violation, dropped: [EditId]) -> List<EditId> {
   now = @merge(dropped)
   suspects = if @tolerated is none { @unforced() } else { @new_requests }
   left = suspects.filter(id => not dropped.has(id))
@@ -116,7 +116,7 @@ fn Model.drops_for(self, violation: Neighbors, dropped: [EditId]) -> List<EditId
   group
 }
 
-fn Model.reason(self, id: EditId, dropped: [EditId]) -> Neighbors? {
+fn Model.reason(self, id: EditId, dropped: [EditId]) -> Violation? {
   @avoidable(@merge(dropped.filter(other => other != id))).first()
 }
 
