@@ -48,10 +48,28 @@ fn footprint_of(rule: Rule, turn_of: Map<Slab, Turn>) -> Footprint {
 
 // For each rule, whether leaving it out could change whether `to` comes just after `from`, even
 // along with others. That includes letting an overruled rule come back.
+//
+// It's enough to find a stretch around the two slabs that no rule ties to a slab outside it. Then
+// its slabs stay back to back, and only the rules within it can order them or overrule each other.
+// That's `inner`. But a true put only ties its slabs together if something could carry the second
+// past the first, and `outer` is there to tell which could never come to that. Both are grown over
+// every rule that isn't left out, kept or not, so this holds whichever of those end up kept.
+//
+// For example, slabs A to H are waiting, and the question is whether C comes just after D:
+//
+//   1. put D before C
+//   2. put F before A
+//   3. put D before H     These give F A B D C E G H.
+//
+// Rule 2 carries F over C and D, so `outer` grows to A..F. Nothing moves across its ends, so H
+// stays behind D, and rule 3 does nothing. Rule 2 names neither C nor D, so `inner` stays C..D, and
+// only rule 1 bears on them. But if rule 3 is "put D before F", it lies within `outer`, and F takes
+// D along, which gives D F A B C E G H. Then `inner` grows to C..F by rule 3, and to A..F by rule
+// 2, so all three bear on them.
 pub fn Reach.bearing_on(self, from: Slab, to: Slab, is_left_out: [Bool]) -> List<Bool> {
   ends = stretch_between([@turns[from], @turns[to]])
 
-  // No slab moves into this stretch or out of it, so a true put that leaves it stays true.
+  // No slab moves into this stretch or out of it, so a true put with one end outside stays true.
   outer = @grow(
     ends,
     is_left_out,

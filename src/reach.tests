@@ -61,3 +61,17 @@ test "a rule that spans a group without disturbing it doesn't bear on it" {
   reach = Reach(99, slabs, [:before(1, 0), :before(4, 3), :before(7, 6), spanning])
   expect reach.bearing_on(4, 3, [false; 4]) == [false, true, false, false]
 }
+
+// This is the example above `bearing_on`, with A to H as 0 to 7.
+test "a true put only bears on two slabs if another rule could make it pull one of them" {
+  slabs = first_slabs(8)
+  none_left_out = [false; 3]
+
+  apart: List<Rule> = [:before(3, 2), :before(5, 0), :before(3, 7)]
+  expect order.arrange(slabs, apart) == [5, 0, 1, 3, 2, 4, 6, 7]
+  expect Reach(none, slabs, apart).bearing_on(3, 2, none_left_out) == [true, false, false]
+
+  tied: List<Rule> = [:before(3, 2), :before(5, 0), :before(3, 5)]
+  expect order.arrange(slabs, tied) == [3, 5, 0, 1, 2, 4, 6, 7]
+  expect Reach(none, slabs, tied).bearing_on(3, 2, none_left_out) == [true, true, true]
+}
