@@ -97,6 +97,11 @@ pub fn random_request(edit rng: Rng, slabs: [Slab]) -> Request {
   }
 }
 
+// Whether to force the request. Only a put or a batch can be.
+pub fn random_force(edit rng: Rng, request: Request, chance: F64) -> Bool {
+  request is :before(_, _) | :together(_) and rng.chance(chance)
+}
+
 pub fn random_put_or_batch(edit rng: Rng, slabs: [Slab]) -> Request {
   loop {
     request = random_request(edit rng, slabs)

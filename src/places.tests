@@ -3,7 +3,9 @@
 import random
 import ./facts { Edit, Reason, Request, Start, mill }
 import ./history { History }
-import ./models { can_follow, first_slabs, position, random_request, random_withdrawal, safe_plant }
+import ./models {
+  can_follow, first_slabs, position, random_force, random_request, random_withdrawal, safe_plant,
+}
 import ./node
 import ./plan
 import ./plant { Plant, Violation }
@@ -25,7 +27,7 @@ test "slabs lose their place as the rule says, and then count as last for every 
       }
       4..=6 => {
         request = random_request(edit rng, slabs)
-        _ = roller.submit(request, request is not :cancel(_) and rng.chance(0.3))
+        _ = roller.submit(request, random_force(edit rng, request, 0.3))
       }
       else => if roller.start_next() is some(:started(start)) {
         queue = roller.current_plan().queue

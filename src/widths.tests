@@ -4,7 +4,8 @@ import random { Rng }
 import ./facts { Edit, EditId, NodeId, Request, mill }
 import ./history { History }
 import ./models {
-  first_slabs, grants, random_request, random_withdrawal, safe_plant, uneven_plant, withdrawal_of,
+  can_follow, first_slabs, grants, random_force, random_request, random_withdrawal, safe_plant,
+  uneven_plant, withdrawal_of,
 }
 import ./node { Node }
 import ./plan { Plan }
@@ -36,10 +37,7 @@ fn Model.violations_ahead(self, merged: Plan) -> List<Violation> {
   var found = List<Violation>()
   for at in max(merged.started_count, 1)..merged.queue.size {
     (from, to) = (merged.queue[at - 1], merged.queue[at])
-    change = @known.site.slabs[to].width - @known.site.slabs[from].width
-    if not (-@known.site.limits.narrow <= change <= @known.site.limits.widen) {
-      found.push(Violation { from, to })
-    }
+    if not can_follow(@known.site.value, from, to) { found.push(Violation { from, to }) }
   }
 
   found
@@ -215,7 +213,7 @@ fn random_shift(edit rng: Rng, step_count: Int, is_checked: Bool, withdrawal_cha
     match rng.below(12) {
       0..=5 => {
         if rng.chance(0.75) { request = random_request(edit rng, first_slabs(8)) }
-        _ = shift.nodes[id].submit(request, request is not :cancel(_) and rng.chance(0.15))
+        _ = shift.nodes[id].submit(request, random_force(edit rng, request, 0.15))
       }
       6..=10 => shift.pull(id, Size(rng.below(3)), Size(rng.between(1, 12)))
       else => {
@@ -258,7 +256,7 @@ test "requests among nearby slabs are dropped as the model drops them" (seed: u6
     for _ in 0..6 {
       from = rng.below(slabs.size - 4)
       request = random_request(edit rng, slabs[from..from + 5])
-      _ = shift.nodes[mill].submit(request, request is not :cancel(_) and rng.chance(0.15))
+      _ = shift.nodes[mill].submit(request, random_force(edit rng, request, 0.15))
     }
 
     for _ in 0..rng.between(1, 3) { shift.start() }
@@ -280,7 +278,7 @@ test "new requests that reach a running mill are dropped as the model drops them
     for _ in 0..rng.below(5) {
       request = random_request(edit rng, slabs[from..].first_items(5))
       for _ in 0..rng.between(1, 2) {
-        _ = shift.nodes[mill].submit(request, request is not :cancel(_) and rng.chance(0.1))
+        _ = shift.nodes[mill].submit(request, random_force(edit rng, request, 0.1))
       }
     }
 
