@@ -1,10 +1,5 @@
 import ./models { level_plant }
-
-// Returns the facts that the asker has to save.
-fn pull(edit asker: Node, edit peer: Node) -> List<Fact> {
-  answer = peer.receive(asker.question()).reply else return []
-  asker.receive(answer).to_save
-}
+import ./shifts { pull }
 
 test "a planner's offline edit gives way to what the mill has started" {
   var mill = recover(0, level_plant(4), 2, []), ann = recover(1, level_plant(4), 2, [])
@@ -13,7 +8,7 @@ test "a planner's offline edit gives way to what the mill has started" {
   expect ann.current_plan().queue == [3, 0, 2, 1]
   expect mill.start_next() is not none
 
-  expect pull(edit ann, edit mill).size == 1 and pull(edit mill, edit ann).size == 2
+  expect pull(edit ann, mill).size == 1 and pull(edit mill, ann).size == 2
   expect ann.current_plan().queue == [0, 2, 1, 3]
   expect ann.known == mill.known
 }
@@ -23,7 +18,7 @@ test "news travels through a third node" {
   var ann = recover(1, level_plant(2), 3, [])
   var bob = recover(2, level_plant(2), 3, [])
   fact = ann.submit(:cancel(0))
-  expect pull(edit bob, edit ann) == [fact] and pull(edit mill, edit bob) == [fact]
+  expect pull(edit bob, ann) == [fact] and pull(edit mill, bob) == [fact]
   expect mill.current_plan().queue == [1]
 }
 
@@ -38,7 +33,7 @@ test "a repeated answer saves nothing, and a node with no news stays silent" {
 test "a node is the same after recovering from its journal" {
   var mill = recover(0, level_plant(3), 2, []), ann = recover(1, level_plant(3), 2, [])
   _ = mill.start_next()
-  journal = [ann.submit(:cancel(1))].list() + pull(edit ann, edit mill)
+  journal = [ann.submit(:cancel(1))].list() + pull(edit ann, mill)
   expect recover(1, level_plant(3), 2, journal) == ann
 }
 
@@ -52,7 +47,7 @@ test "the mill stops when nothing is waiting" {
 test "a node only withdraws an edit of its own that still stands, and a refusal uses no number" {
   var mill = recover(0, level_plant(2), 2, []), ann = recover(1, level_plant(2), 2, [])
   for _ in 0..3 { _ = mill.submit(:cancel(0)) }
-  _ = pull(edit ann, edit mill)
+  _ = pull(edit ann, mill)
   _ = ann.submit(:cancel(1))
   _ = ann.submit(:withdraw(1))
 

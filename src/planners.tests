@@ -1,17 +1,16 @@
 // Planners edit in ignorance of each other, and the mill rolls on what it has heard so far. After
 // each step, the node's verdicts are compared with trying every order of its waiting slabs.
 import random
-import ./facts { EditId, NodeId, Reason, Request, mill }
+import ./facts { EditId, Reason, Request, mill }
 import ./models {
-  after_last_split, every_order, first_slabs, grants, level_plant, random_request,
-  random_withdrawal, with_neighbors_put_back, withdrawal_of,
+  after_last_split, every_order, grants, level_plant, with_neighbors_put_back, withdrawal_of,
 }
 import ./node { Node }
 import ./plant { Slab }
 import ./salvage { Outcome }
+import ./shifts { Checker, Mix, Shift, check_random_shift, new_shift }
 
-type Shift {
-  nodes: List<Node>,
+type EveryOrder {
   depths: Map<EditId, Int> = Map(),  // The longest chain of edits behind each edit.
   rolled_past: Map<EditId, Passing> = Map(),
 }
@@ -19,39 +18,25 @@ type Shift {
 // The start that put a request out of reach, and what the mill said of the request at the time.
 data Passing { position: Int, outcome: Outcome }
 
-fn Shift.new(slab_count: Size, node_count: Size) -> Shift {
-  Shift {
-    nodes: List.filled_by(
-      node_count,
-      id => node.recover(id, level_plant(slab_count), node_count, []),
-    ),
+EveryOrder is Checker {
+  fn note_edit(edit self, author: Node, id: EditId) {
+    heard = author.known.edits.flatten().filter(made => made.id != id)
+    @depths[id] = (heard.map(made => @depths[made.id]).max() else 0) + 1
   }
+
+  fn note_start(edit self, was: Node, now: Node) { @note_rolled_past(was, View(now)) }
+  fn check(self, viewer: Node) { @check_verdicts(viewer) }
 }
 
-fn Shift.submit(edit self, id: NodeId, request: Request) -> EditId {
-  deepest = @nodes[id].known.edits.flatten().map(heard => @depths[heard.id]).max() else 0
-  :edited(made) = @nodes[id].submit(request) else panic("a request makes an edit")
-  @depths[made.id] = deepest + 1
-  @check(id)
-  made.id
+fn level_shift(slab_count: Size, node_count: Size) -> Shift<EveryOrder> {
+  new_shift(level_plant(slab_count), node_count, EveryOrder {})
 }
 
-// `to` hears at most `limit` facts, as it would if a crash tore its save.
-fn Shift.pull(edit self, to: NodeId, from: NodeId, limit: Size = 99) {
-  question = @nodes[to].question()
-  some(:tell(news)) = @nodes[from].receive(question).reply else return
-  _ = @nodes[to].receive(:tell(news.first_items(limit).list()))
-  @check(to)
-}
-
-fn Shift.start(edit self) {
-  was = View(@nodes[mill])
-  verdicts = @nodes[mill].current_plan().verdicts()
-  _ = @nodes[mill].start_next()
-  now = View(@nodes[mill])
+fn EveryOrder.note_rolled_past(edit self, roller: Node, now: View) {
+  was = View(roller)
   expect now.queue == was.queue
-  for verdict in verdicts {
-    if withdrawal_of(@nodes[mill].known.edits.flatten(), verdict.change.id) is not none { continue }
+  for verdict in roller.current_plan().verdicts() {
+    if withdrawal_of(roller.known.edits.flatten(), verdict.change.id) is not none { continue }
     goal = was.best_case(verdict.change.request).goal else continue
     if not now.allows([goal]) and not @rolled_past.has(verdict.change.id) {
       expect verdict.outcome is :dropped(_)
@@ -61,24 +46,22 @@ fn Shift.start(edit self) {
       }
     }
   }
-
-  @check(mill)
 }
 
-fn Shift.outcome(self, id: NodeId, change: EditId) -> Outcome? {
-  verdicts = @nodes[id].current_plan().verdicts()
+fn outcome_on(viewer: Node, change: EditId) -> Outcome? {
+  verdicts = viewer.current_plan().verdicts()
   verdicts.first_where(verdict => verdict.change.id == change)?.outcome
 }
 
-fn Shift.check(self, id: NodeId) {
-  view = View(@nodes[id])
-  verdicts = @nodes[id].current_plan().verdicts()
+fn EveryOrder.check_verdicts(self, viewer: Node) {
+  view = View(viewer)
+  verdicts = viewer.current_plan().verdicts()
   expect verdicts.map(verdict => verdict.change)
-    == @nodes[id].known.edits.flatten().sorted_by(made => (@depths[made.id], -made.id.author))
+    == viewer.known.edits.flatten().sorted_by(made => (@depths[made.id], -made.id.author))
 
   var possible = copy view.orders, winners = Map<EditId, Request>()
   for verdict in reverse verdicts {
-    if withdrawal_of(@nodes[id].known.edits.flatten(), verdict.change.id) is some(by) {
+    if withdrawal_of(viewer.known.edits.flatten(), verdict.change.id) is some(by) {
       expect verdict.outcome == :dropped(:withdrawn(by))
       continue
     }
@@ -179,38 +162,20 @@ fn part_of_batch(rest: List<Slab>, reason: Reason) -> BestCase {
   BestCase { outcome: :salvaged(reason), goal: :together(rest) }
 }
 
+const planning = Mix { step_count: 40, requests: 4, pulls: 2, short_pulls_by_mill: 3 }
+
 test "every node's verdicts agree with trying every order, whatever it has heard" (seed: u64) {
-  check_random_shift(seed, 0.0)
+  var rng = random.new(seed)
+  check_random_shift(edit rng, level_shift(5, 4), planning)
 }
 
-test "they still agree when edits are withdrawn" (seed: u64) { check_random_shift(seed, 0.2) }
-
-fn check_random_shift(seed: u64, withdrawal_chance: F64) {
-  var rng = random.new(seed), shift = Shift(5, 4)
-  for _ in 0..40 {
-    id = Size(rng.below(4))
-    if rng.chance(withdrawal_chance)
-        and random_withdrawal(edit rng, shift.nodes[id].known.edits[id]) is some(request) {
-      _ = shift.submit(id, request)
-    }
-
-    match rng.below(10) {
-      0..=3 => _ = shift.submit(id, random_request(edit rng, first_slabs(5)))
-      4..=6 => shift.pull(mill, id, Size(rng.between(1, 6)))
-      7..=8 => shift.pull(id, Size(rng.below(4)), Size(rng.between(1, 12)))
-      else => shift.start()
-    }
-  }
-
-  for id in 1..4 { shift.pull(mill, id) }
-  for id in 1..4 {
-    shift.pull(id, mill)
-    expect shift.nodes[id].current_plan() == shift.nodes[mill].current_plan()
-  }
+test "they still agree when edits are withdrawn" (seed: u64) {
+  var rng = random.new(seed)
+  check_random_shift(edit rng, level_shift(5, 4), Mix { ..planning, withdrawal_chance: 0.2 })
 }
 
 test "a request that the mill rolled past keeps its reason when its rival loses" {
-  var shift = Shift(3, 3)
+  var shift = level_shift(3, 3)
   loser = shift.submit(1, :before(2, 0))
   first = shift.submit(1, :before(0, 1))
   second = shift.submit(1, :before(1, 2))
@@ -219,19 +184,19 @@ test "a request that the mill rolled past keeps its reason when its rival loses"
   unheard = shift.submit(2, :before(2, 1))
   shift.start()
   shift.pull(2, mill)
-  expect shift.outcome(2, second) == :dropped(:overruled([unheard]))
-  expect shift.outcome(2, loser) == :dropped(:overruled([second, first]))
+  expect outcome_on(shift.nodes[2], second) == :dropped(:overruled([unheard]))
+  expect outcome_on(shift.nodes[2], loser) == :dropped(:overruled([second, first]))
 }
 
 test "a batch that the mill rolled past is kept if the slab that it left behind is canceled" {
-  var shift = Shift(4, 3)
+  var shift = level_shift(4, 3)
   batch = shift.submit(1, :together([0, 1, 3]))
   _ = shift.submit(1, :before(1, 2))
   _ = shift.submit(1, :before(2, 3))
   _ = shift.submit(2, :cancel(3))
   shift.pull(mill, 1)
   for _ in 0..3 { shift.start() }
-  expect shift.outcome(mill, batch) is some(:dropped(:overruled(_)))
+  expect outcome_on(shift.nodes[mill], batch) is some(:dropped(:overruled(_)))
   shift.pull(mill, 2)
-  expect shift.outcome(mill, batch) == :salvaged(:canceled(3))
+  expect outcome_on(shift.nodes[mill], batch) == :salvaged(:canceled(3))
 }

@@ -1,16 +1,17 @@
 // Compares each node with a slow model of the rules in NOTES.md. Those are worded in terms of the
 // merge without `enforce`, so the model uses that, and planners.tests checks it.
-import random { Rng }
-import ./facts { Edit, EditId, NodeId, Request, mill }
+import random
+import ./facts { Edit, EditId, Request, mill }
 import ./history { History }
 import ./models {
-  can_follow, first_slabs, grants, random_force, random_request, random_withdrawal, safe_plant,
-  uneven_plant, withdrawal_of,
+  can_follow, first_slabs, grants, random_force, random_request, safe_plant, uneven_plant,
+  withdrawal_of,
 }
 import ./node { Node }
 import ./plan { Plan }
 import ./plant { Limits, SlabDetails }
 import ./salvage { Outcome }
+import ./shifts { Checker, Mix, Unchecked, check_random_shift, new_shift }
 
 // When it's choosing again, `tolerated` has the violations that there would be without
 // `new_requests`.
@@ -136,22 +137,41 @@ fn is_rolled_as_asked(merged: Plan, request: Request) -> Bool {
 // The start that made a drop final, and what the mill said of the request at the time.
 data FinalDrop { position: Int, outcome: Outcome }
 
-type Shift {
-  nodes: List<Node>,
+// What the model has to remember of the mill's starts.
+type Starts {
   final: Map<EditId, FinalDrop> = Map(),
   heard: List<List<EditId>> = [],  // The edits that the mill knew at each start.
 }
 
+Starts is Checker {
+  fn note_edit(edit self, _author: Node, _id: EditId) {}
+
+  fn note_start(edit self, was: Node, now: Node) {
+    dropped = @check_drops(was)
+    position = was.known.starts.size
+    if now.known.starts.size == position { return }
+    @heard.push(was.known.edits.flatten().map(made => made.id))
+    merged = was.current_plan()
+    for id in dropped {
+      if not @final.has(id) {
+        @final[id] = FinalDrop { position, outcome: outcome_of(merged, id) }
+      }
+    }
+  }
+
+  fn check(self, viewer: Node) { _ = @check_drops(viewer) }
+}
+
 // The unforced requests that the mill hadn't heard of at the latest of the starts in `known`.
-fn Shift.new_requests(self, known: History) -> List<EditId> {
+fn Starts.new_requests(self, known: History) -> List<EditId> {
   heard = @heard[..known.starts.size].last() else return []
   Model { known }.unforced().filter(id => not heard.has(id))
 }
 
 // Returns all that the node has dropped for width.
-fn Shift.check(self, id: NodeId) -> List<EditId> {
-  known = @nodes[id].known
-  merged = @nodes[id].current_plan()
+fn Starts.check_drops(self, viewer: Node) -> List<EditId> {
+  known = viewer.known
+  merged = viewer.current_plan()
   final = @final.keys().filter(each => @final[each].position < merged.started_count)
   (model, dropped) = Model { known, new_requests: @new_requests(known) }.choice(final)
   expect model.avoidable(merged) == []
@@ -180,78 +200,33 @@ fn Shift.check(self, id: NodeId) -> List<EditId> {
   dropped
 }
 
-fn Shift.start(edit self) {
-  dropped = @check(mill)
-  was = @nodes[mill].current_plan()
-  if @nodes[mill].start_next() is none { return }
-  @heard.push(@nodes[mill].known.edits.flatten().map(made => made.id))
-  for id in dropped {
-    if @final.has(id) { continue }
-    @final[id] = FinalDrop { position: was.started_count, outcome: outcome_of(was, id) }
-  }
-}
-
-fn Shift.pull(edit self, to: NodeId, from: NodeId, limit: Size = 99) {
-  question = @nodes[to].question()
-  some(:tell(news)) = @nodes[from].receive(question).reply else return
-  _ = @nodes[to].receive(:tell(news.first_items(limit).list()))
-}
-
 // Planners often repeat each other, since that's when no one drop ends a violation.
-fn random_shift(edit rng: Rng, step_count: Int, is_checked: Bool, withdrawal_chance: F64) -> Shift {
-  site = uneven_plant(edit rng, 8)
-  var shift = Shift { nodes: List.filled_by(3, id => node.recover(id, site, 3, [])) }
-  var request = random_request(edit rng, first_slabs(8))
-  for _ in 0..step_count {
-    var id = Size(rng.below(3))
-    if rng.chance(withdrawal_chance)
-        and random_withdrawal(edit rng, shift.nodes[id].known.edits[id]) is some(withdrawal) {
-      _ = shift.nodes[id].submit(withdrawal)
-      if is_checked { _ = shift.check(id) }
-    }
-
-    match rng.below(12) {
-      0..=5 => {
-        if rng.chance(0.75) { request = random_request(edit rng, first_slabs(8)) }
-        _ = shift.nodes[id].submit(request, random_force(edit rng, request, 0.15))
-      }
-      6..=10 => shift.pull(id, Size(rng.below(3)), Size(rng.between(1, 12)))
-      else => {
-        id = mill
-        if is_checked { shift.start() } else { _ = shift.nodes[mill].start_next() }
-      }
-    }
-
-    if is_checked { _ = shift.check(id) }
-  }
-
-  shift
+const planning = Mix {
+  step_count: 25,
+  requests: 6,
+  pulls: 5,
+  repeat_chance: 0.25,
+  force_chance: 0.15,
+  max_last_starts: 8,
 }
 
 test "every node drops what the model does, whatever it has heard" (seed: u64) {
-  check_random_shift(seed, 0.0)
+  var rng = random.new(seed)
+  shift = new_shift(uneven_plant(edit rng, 8), 3, Starts {})
+  check_random_shift(edit rng, shift, planning)
 }
 
 test "a withdrawn edit counts for as little as one that asked for nothing" (seed: u64) {
-  check_random_shift(seed, 0.2)
-}
-
-fn check_random_shift(seed: u64, withdrawal_chance: F64) {
-  var rng = random.new(seed), shift = random_shift(edit rng, 25, true, withdrawal_chance)
-  for id in 1..3 { shift.pull(mill, id) }
-  for _ in 0..rng.below(9) { shift.start() }
-  _ = shift.check(mill)
-  for id in 1..3 {
-    shift.pull(id, mill)
-    expect shift.nodes[id].current_plan() == shift.nodes[mill].current_plan()
-  }
+  var rng = random.new(seed)
+  shift = new_shift(uneven_plant(edit rng, 8), 3, Starts {})
+  check_random_shift(edit rng, shift, Mix { ..planning, withdrawal_chance: 0.2 })
 }
 
 // Most of these can't reach a given violation, and the search doesn't try those.
 test "requests among nearby slabs are dropped as the model drops them" (seed: u64) {
   var rng = random.new(seed)
   slabs = first_slabs(20)
-  var shift = Shift { nodes: [node.recover(mill, uneven_plant(edit rng, slabs.size), 1, [])] }
+  var shift = new_shift(uneven_plant(edit rng, slabs.size), 1, Starts {})
   for _ in 0..3 {
     for _ in 0..6 {
       from = rng.below(slabs.size - 4)
@@ -273,7 +248,7 @@ test "new requests that reach a running mill are dropped as the model drops them
     uneven_plant(edit rng, slabs.size)
   }
 
-  var shift = Shift { nodes: [node.recover(mill, site, 1, [])] }
+  var shift = new_shift(site, 1, Starts {})
   for from in 0..6 {
     for _ in 0..rng.below(5) {
       request = random_request(edit rng, slabs[from..].first_items(5))
@@ -291,10 +266,10 @@ test "new requests that reach a running mill are dropped as the model drops them
 fn dropped_after(start_count: Int, requests: [Request]) -> List<Int> {
   slabs = [100, 100, 100, 100, 110, 120, 110, 100].map(width => SlabDetails { name: "", width })
   site = Frozen.of(Plant { slabs, limits: Limits { widen: 10, narrow: 10, is_enforced: true } })
-  var shift = Shift { nodes: [node.recover(mill, site, 1, [])] }
+  var shift = new_shift(site, 1, Starts {})
   for _ in 0..start_count { shift.start() }
   for request in requests + [:before(7, 6)] { _ = shift.nodes[mill].submit(request) }
-  shift.check(mill).map(id => id.number)
+  shift.checker.check_drops(shift.nodes[mill]).map(id => id.number)
 }
 
 test "a distant drop can end a violation, by letting an overruled request come back" {
@@ -305,9 +280,11 @@ test "a distant drop can end a violation, by letting an overruled request come b
 test "left alone, the mill rolls a queue that has no violation ahead as it is" (seed: u64) {
   var rng = random.new(seed)
   for withdrawal_chance in List.filled(10, 0.0) + List.filled(5, 0.2) {
-    var shift = random_shift(edit rng, rng.below(40), false, withdrawal_chance)
+    var shift = new_shift(uneven_plant(edit rng, 8), 3, Unchecked {})
+    mix = Mix { ..planning, step_count: rng.below(40), withdrawal_chance }
+    shift.take_random_steps(edit rng, mix)
+    shift.tell_the_mill()
     var promised: List<Slab>? = none
-    for id in 1..3 { shift.pull(mill, id) }
     loop {
       merged = shift.nodes[mill].current_plan()
       if promised is some(queue) { expect merged.queue == queue }
