@@ -1,6 +1,6 @@
 import random { Rng }
 import ./facts { EditId, Request }
-import ./models { after_last_split, every_order, first_slabs, grants, level_plant, random_request }
+import ./models { first_slabs, level_plant, random_request }
 import ./starts
 
 fn ask(edit known: History, request: Request) -> EditId {
@@ -107,41 +107,6 @@ fn random_history(edit rng: Rng, slab_count: Size) -> History {
   }
 
   known
-}
-
-test "each verdict is true of the queue, as trying every order shows" (seed: u64) {
-  var rng = random.new(seed)
-  known = random_history(edit rng, 6)
-  merged = merge(known)
-  started = known.started()
-  verdicts = merged.verdicts()
-  expect verdicts.map(verdict => verdict.change) == known.edits[1]
-
-  closed = known.starts.flat_map(start => start.closed.map(((id, _)) => id))
-  var possible = every_order(merged.queue[started.size..]).map(rest => started + rest)
-  for verdict in reverse verdicts {
-    request = verdict.change.request
-    granting = possible.filter(queue => grants(queue, request))
-    match verdict.outcome {
-      :kept | :salvaged(:canceled(_)) => possible = granting
-      :salvaged(_) => {
-        expect granting.is_empty()
-        :together(batch) = request else panic("only a batch can be salvaged")
-        rest = after_last_split(batch, started, merged.queue)
-        possible = possible.filter(queue => grants(queue, :together(rest)))
-      }
-      :dropped(:canceled(slab)) => expect not merged.queue.has(slab)
-      :dropped(:too_late(slab)) => expect started.has(slab) and granting.is_empty()
-      :dropped(:too_steep(_)) => panic("the limits aren't enforced")
-      :dropped(:withdrawn(_)) => panic("nothing was withdrawn")
-      :dropped(:overruled(rivals)) => {
-        expect not rivals.is_empty() and rivals.all(id => id.number > verdict.change.id.number)
-        if not closed.has(verdict.change.id) { expect granting.is_empty() }
-      }
-    }
-
-    expect possible.has(merged.queue)
-  }
 }
 
 test "rolling never reshuffles the queue, or makes a known request late" (seed: u64) {

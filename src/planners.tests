@@ -174,6 +174,12 @@ test "they still agree when edits are withdrawn" (seed: u64) {
   check_random_shift(edit rng, level_shift(5, 4), Mix { ..planning, withdrawal_chance: 0.2 })
 }
 
+test "they agree with six slabs too, on a mill that hears each edit at once" (seed: u64) {
+  var rng = random.new(seed)
+  mix = Mix { step_count: rng.below(12), requests: 3 }
+  check_random_shift(edit rng, level_shift(6, 1), mix)
+}
+
 test "a request that the mill rolled past keeps its reason when its rival loses" {
   var shift = level_shift(3, 3)
   loser = shift.submit(1, :before(2, 0))
