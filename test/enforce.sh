@@ -1,27 +1,21 @@
 #!/bin/sh
 # Shifts with the limits enforced, where the mill hears every edit at once and then rolls to the end.
 set -eu
+here=$(dirname "$0")
 
 # Takes the number of slabs and of edits, how far apart an edit's slabs can be, and a time limit.
 # The original queue tapers within the limits, so any violation would be an avoidable one.
 roll() {
-  awk -v count="$1" -v reach="$2" 'BEGIN {
+  awk -v slabs="$1" -v firsts="$1" -v gap=$(($2 / 2)) -v planners=4 -v puts=0.7 \
+    "$(cat "$here/requests.awk")"'
+  BEGIN {
     srand(1)
     print "limits widen 50 narrow 100 enforce"
-    for (i = 0; i < count; i++) print "slab S" i, 900 + 30 * (count - i)
-    for (i = 0; i < 4; i++) print "planner p" i
-    for (i = 0; i < count; i++) {
-      a = int(rand() * count)
-      b = (a + 1 + int(rand() * reach / 2)) % count
-      c = (b + 1 + int(rand() * reach / 2)) % count
-      who = "p" int(rand() * 4) ":"
-      kind = rand()
-      if (kind < 0.35) print who, "put S" a, "before S" c
-      else if (kind < 0.7) print who, "put S" b, "before S" a
-      else print who, "batch S" a, "S" b, "S" c
-    }
+    for (i = 0; i < slabs; i++) print "slab S" i, 900 + 30 * (slabs - i)
+    for (i = 0; i < planners; i++) print "planner p" i
+    for (i = 0; i < slabs; i++) print random_request()
     print "wait"
-    print "mill: start", count
+    print "mill: start", slabs
   }' > shift.txt
   timeout "$3" "$PROGRAM" shift.txt > out
   test "$(grep -c 'mm  started$' out)" -eq "$1"

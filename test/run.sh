@@ -6,19 +6,15 @@ here=$(dirname "$0")
 "$PROGRAM" "$here/../examples/shift.txt" --loss 30 --crashes 10 > out
 diff "$here/shift.expected" out
 
-awk 'BEGIN {
+awk -v slabs=400 -v firsts=390 -v gap=4 -v planners=4 -v puts=0.7 -v cancels=0.05 \
+  "$(cat "$here/requests.awk")"'
+BEGIN {
   srand(1)
   print "limits widen 50 narrow 200"
-  for (i = 0; i < 400; i++) print "slab S" i, 900 + int(rand() * 700)
-  for (i = 0; i < 4; i++) print "planner p" i
+  for (i = 0; i < slabs; i++) print "slab S" i, 900 + below(700)
+  for (i = 0; i < planners; i++) print "planner p" i
   for (i = 0; i < 600; i++) {
-    a = int(rand() * 390); b = a + 1 + int(rand() * 4); c = b + 1 + int(rand() * 4)
-    who = "p" int(rand() * 4) ":"
-    kind = rand()
-    if (kind < 0.35) print who, "put S" a, "before S" c
-    else if (kind < 0.7) print who, "put S" b, "before S" a
-    else if (kind < 0.95) print who, "batch S" a, "S" b, "S" c
-    else print who, "cancel S" a
+    print random_request()
     if (i % 2 == 0) print "mill: start"
     if (i % 5 == 0) print "wait"
   }

@@ -1,6 +1,7 @@
 #!/bin/sh
 # Long shifts that are rolled to the end. Each takes a few seconds at most.
 set -eu
+here=$(dirname "$0")
 
 # Reads the edits, and checks that the mill hears them and starts every slab within a minute.
 roll() {
@@ -22,15 +23,10 @@ awk 'BEGIN { for (i = 0; i < 799; i++) { a = i * 307 % 799; print "batch S" a, "
 test "$(grep -c '^  ann #[0-9]* (batch S[0-9]* S[0-9]*)$' out)" -eq 799
 
 # Requests among nearby slabs, of which many are overruled.
-awk 'BEGIN {
+awk -v slabs=1500 -v firsts=1490 -v gap=4 -v puts=0.7 "$(cat "$here/requests.awk")"'
+BEGIN {
   srand(1)
-  for (i = 0; i < 1500; i++) {
-    a = int(rand() * 1490); b = a + 1 + int(rand() * 4); c = b + 1 + int(rand() * 4)
-    kind = rand()
-    if (kind < 0.35) print "put S" a, "before S" c
-    else if (kind < 0.7) print "put S" b, "before S" a
-    else print "batch S" a, "S" b, "S" c
-  }
+  for (i = 0; i < 1500; i++) print random_request()
 }' | roll 1500
 test "$(grep -c '^  ann #' out)" -eq 1500
 grep -q 'overruled by' out

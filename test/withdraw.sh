@@ -2,20 +2,17 @@
 # The longest shift that the owner needs, with about a third of its 1,000 edits withdrawn. The mill
 # has to roll what it would if they'd never been made. It takes a few seconds.
 set -eu
+here=$(dirname "$0")
 
-awk 'function both(line) { print line > "with.txt"; print line > "without.txt" }
+awk -v slabs=1000 -v firsts=990 -v gap=4 -v puts=0.6 -v cancels=0.1 "$(cat "$here/requests.awk")"'
+function both(line) { print line > "with.txt"; print line > "without.txt" }
 BEGIN {
   srand(1)
   both("limits widen 50 narrow 200")
   both("planner ann")
-  for (i = 0; i < 1000; i++) both("slab S" i " " (900 + int(rand() * 700)))
+  for (i = 0; i < slabs; i++) both("slab S" i " " (900 + below(700)))
   for (i = 1; i <= 1000; i++) {
-    a = int(rand() * 990); b = a + 1 + int(rand() * 4); c = b + 1 + int(rand() * 4)
-    kind = rand()
-    if (kind < 0.3) line = "ann: put S" a " before S" c
-    else if (kind < 0.6) line = "ann: put S" b " before S" a
-    else if (kind < 0.9) line = "ann: batch S" a " S" b " S" c
-    else line = "ann: cancel S" a
+    line = "ann: " random_request()
     if (i % 3 == 0) print line > "with.txt"
     else both(line)
   }
