@@ -59,12 +59,12 @@ pub fn merge(known: History) -> Plan {
   ordered = in_order(waiting, entries.filter_map(entry => entry.kept_rule()))
   queue = known.started() + ordered[..]
   started_count = known.starts.size
-  prove every slab in queue { slab < known.site.slabs.size }
   if known.site.limits.is_enforced {
     forced = forced_queue(queue[..started_count], waiting, entries)
     check_widths(known.site.value, queue, started_count, forced)
   }
 
+  prove every slab in queue { slab < known.site.slabs.size }
   proof entries_are_true(known, progress, entries, queue, ordered)
   Plan { queue, started_count, entries }
 }

@@ -100,17 +100,5 @@ proof fn entries_are_true(
   claim every entry in entries { is_true_of(entry, queue, progress.started.size) } by {
     // A request names only real slabs, so each of them is queued or canceled.
     prove entry.change.request.makes_sense(known.site.slabs.size)
-    prove progress.has_the_rest(queue, entry.change.request.slabs())
-    entry_is_true(progress, entry, queue)
   }
-}
-
-proof fn entry_is_true(progress: Progress, entry: Entry, queue: List<Slab>) {
-  spec request = entry.change.request
-
-  require progress.fits(queue), progress.has_the_rest(queue, request.slabs())
-  require request.slabs().all_distinct(slab => slab), entry.state.follows_from(progress, request)
-  require if entry.kept_rule() is some(rule) { rule.is_obeyed_by(queue[progress.started.size..]) }
-
-  claim is_true_of(entry, queue, progress.started.size)
 }
