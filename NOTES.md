@@ -46,11 +46,12 @@ None.
 - A dropped request overrules nothing. It comes back once its rivals are dropped or withdrawn, its
   canceled slab returns, or other edits make it safe. If its slab only returns after the mill has
   rolled past the request, it's late.
-- A start *closes* the overruled requests that the mill rolls past, and all that the mill has dropped
-  for width. On every node that hears of that start, a closed request stays dropped, with the reason
-  that the mill had then, even if the edits that caused the drop are later overruled, spoiled or
-  withdrawn. So a report can say "overruled by" an edit that it also lists as dropped. A closed batch is
-  given up whole, even if some of it could stay together. The planner may ask again.
+- A request can't come back once a start *closes* it. Any start does that if the mill has dropped it for
+  width, and if the mill has it overruled, the start that rolls past it does. On every node that hears of
+  that start, it stays dropped, with the reason that the mill had then, even if the edits that caused the
+  drop are later overruled, spoiled or withdrawn. So a report can say "overruled by" an edit that it also
+  lists as dropped. A closed batch is given up whole, even if some of it could stay together. The planner
+  may ask again.
 - A closed request counts as kept after all once it's true however the waiting slabs are ordered. For
   `put A before B`, that's when A starts ahead of B. For a batch, it's when its slabs have all started
   back to back, apart from any that are canceled.

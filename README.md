@@ -1,44 +1,74 @@
 # replan
 
-Planners reorder a steel mill's slabs offline while the mill keeps rolling from its own copy of the
-queue. This program has the rules by which each node merges their edits behind the started work,
-and a command that plays a scenario over a simulated network that loses messages and crashes nodes.
+A steel mill rolls *slabs*, which are thick blocks of steel, into strip, one after another. The order
+matters, because the rolls wear where a slab's edges run and take time to adjust. A slab that's much
+wider or narrower than the one before it can come out flawed, so the plant sets limits on that change
+in width. A change beyond the limits is a *violation*.
 
-    stet build
-    tmp/main examples/shift.txt --loss 30 --crashes 10
+Planners reorder the queue of slabs, often while they're offline, and the mill keeps rolling from its
+own copy. So an edit can come too late, contradict another, or cause a violation. This program has the
+rules by which the mill and each planner, its *nodes*, merge all the edits behind the work that has
+started, and come to the same queue. Its command plays a scenario over a simulated network, which can
+lose messages and crash nodes, and prints the queue, its violations and what became of each edit.
+
+## Running it
+Build the program with `stet build`. Then give it a scenario, in a file or on standard input:
+
+```sh
+tmp/main <<'END'
+limits widen 50 narrow 100
+slab A 1500
+slab B 1470
+slab C 1440
+slab D 1410
+slab E 1380
+planner ann
+planner bob
+
+ann: put B before A   # The mill won't hear of this in time.
+ann: put E before C
+bob: put C before E   # This contradicts ann.
+mill: start
+END
+```
+
+Here there are five slabs, with their widths in millimeters. Two planners make edits, and the mill
+starts its first slab before it hears of them. At the end of every scenario, the faults stop, every
+node comes back and catches up, and their common result is printed:
 
 ```text
 == In the end, on every node (mill, ann, bob) ==
 Queue:
-  1  S1  1500 mm  started
-  2  S2  1480 mm  started
-  3  S3  1450 mm  started
-  4  S7  1250 mm
-  5  S4  1400 mm
-  6  S6  1300 mm
-  7  S8  1200 mm
+  1  A  1500 mm  started
+  2  B  1470 mm
+  3  E  1380 mm
+  4  C  1440 mm
+  5  D  1410 mm
 Width violations:
-  S7 to S4 widens by 150 mm, and the limit is 50
+  E to C widens by 60 mm, and the limit is 50
 Edits that came too late:
-  bob #1 (cancel S1): the mill had already started S1
-  ann #1 (put S3 before S2): the mill had already started S2
+  ann #1 (put B before A): the mill had already started A
 Edits dropped for other reasons:
-  ann #3 (put S8 before S7): overruled by bob #4 (put S7 before S8)
+  bob #1 (put C before E): overruled by ann #2 (put E before C)
 Edits kept:
-  bob #2 (cancel S5)
-  ann #2 (batch S4 S5 S6): S5 is canceled, but the rest stay together
-  bob #3 (put S7 before S4)
-  bob #4 (put S7 before S8)
-Simulation: ticks 8, messages 29, lost 6, duplicated 0, crashes 4
+  ann #2 (put E before C)
+Simulation: ticks 1, messages 12, lost 0, duplicated 0, crashes 0
 ```
 
-The options are `--loss`, `--duplicates` and `--crashes`, which are percentages, `--delay` in ticks,
-and `--seed`, which repeats a run exactly. With no file, it reads standard input. It exits with 0 if
-the scenario ran, even with violations, with 2 for bad input, and with 3 if output was lost.
+If you add `enforce` to the first line, ann #2 is dropped because of that violation, and bob #1 is kept.
 
-## Scenarios
-The first three kinds of line come before the others. `#` begins a comment. There's always a node
-named `mill`, which can make edits too.
+To add faults, give a percentage to `--loss`, `--duplicates` or `--crashes`, or a number of ticks to
+`--delay`. The same `--seed` repeats a run exactly. There's a longer scenario to try them on:
+
+    tmp/main examples/shift.txt --loss 30 --crashes 10
+
+The program exits with 0 if the scenario ran, even with violations, with 2 for bad input, and with 3 if
+output was lost.
+
+## Writing a scenario
+The `limits`, `slab` and `planner` lines come before the others, and `#` begins a comment. There's always
+a node named `mill`, which can make edits too. An *edit* is a put, a batch, a cancellation or a
+withdrawal, and puts and batches are also called *requests*. No edit can add a slab.
 
 | Line | Meaning |
 |-|-|
@@ -57,44 +87,37 @@ named `mill`, which can make edits too.
 | `crash ann`, `restart ann` | The node loses its memory, and later recovers from its journal |
 | `show ann` | Print what that node believes now |
 
-At the end, the faults stop, every node comes back and catches up, and their common result is printed.
-
-## How it works
+## How the edits are merged
 Nodes exchange only facts that never change: edits, and the mill's starts. In each tick, a node tells
-its peers how many it has from each source, and they send the rest (src/node.stet). The queue is
-worked out from the known facts alone (src/plan.stet):
+its peers how many it has from each source, and they send the rest (src/node.stet). It works out its
+queue from the facts that it knows, and nothing else (src/plan.stet). These are the steps, and NOTES.md
+has their finer rules.
 
-1. Started slabs come first, in the order they started, and canceled ones are left out. An edit
-   that's withdrawn counts for nothing, here or below.
+1. Started slabs come first, in the order they started, and canceled ones are left out
+   (src/progress.stet). An edit that's withdrawn counts for nothing, here or below.
 2. Each request is cut down to what can still be done (src/salvage.stet).
 3. From newest to oldest, a request is kept if any order satisfies it along with those kept so far.
-   One that's dropped names the newer requests that rule it out, given what has started
-   (src/conflicts.stet). Once the mill has rolled past an overruled batch, it stays given up, even if
-   some of it could stay together.
-4. The waiting slabs keep their original order, except where a request moves them (src/order.stet,
-   src/overlaps.stet).
-5. With `enforce`, requests are dropped until no avoidable violation is left, and steps 3 and 4 go on
-   without them (src/widths.stet). A violation is avoidable if its second slab is waiting, and it
-   wouldn't be there with just the starts, the cancellations and the kept forced requests. Each start
-   records what the mill has dropped for width, which makes that final. NOTES.md has the exact rules.
-6. Each start also records which edits the mill had heard of. Any other unforced put or batch is
-   *new*. If step 5 leaves a violation that the queue wouldn't have without the new requests, it's
-   done again, and new requests are dropped until no such violation is left either.
+   Otherwise it's *overruled*, and names the newer requests that rule it out (src/conflicts.stet).
+4. The waiting slabs keep their original order, except where a request moves them (src/order.stet).
+5. With `enforce`, unforced requests are dropped until no *avoidable* violation is left, and steps 3
+   and 4 go on without them (src/widths.stet). Roughly, that's one ahead of the mill that wouldn't be
+   there without the unforced requests. Those that are *new* to the mill since its latest start are
+   also dropped if they would add any violation at all.
 
-With `enforce`, a canceled slab *loses its place* if the mill rolls past it, with no earlier slab left
-waiting, and starts one that it couldn't follow within the limits. The start records that, and from then
-on the slab counts as last in the original queue (src/places.stet). So if its cancellation is withdrawn,
-it returns at the end, and a request can bring it forward as usual. **It can still give a violation
-there, until someone moves or cancels it.** That's reported, and the mill rolls it if nobody does.
+Any violation that's left is reported, and never stops the mill. Each edit gets a *verdict*, which says
+whether it was kept, and if not, why (src/judging.stet).
 
-"Newer" goes by a Lamport clock, so an edit beats any that its author had heard of. Between edits
-made in ignorance of each other, the one with the longer chain of edits behind it wins, and a tie
-goes to the mill, and then to the planner who was declared first. So a planner can change their mind
-by asking again. Nodes share no clock, so ann's third edit beats bob's first if neither had heard of the
-other's, even if his came hours later.
+"Newer" goes by a Lamport clock, so an edit beats any that its author had heard of, and a planner can
+change their mind by asking again. Between edits made in ignorance of each other, the one with the
+longer chain of edits behind it wins. So ann's third edit beats bob's first, even if his came hours
+later. A tie goes to the mill, and then to the planner who was declared first.
 
-A width violation never stops the mill, and without `enforce` it's only reported. Even with `enforce`, a
-cancellation is never dropped for width. Planners can't add slabs.
+A start records more than its slab (src/starts.stet). It *closes* the requests that the mill has dropped
+for width, and the overruled ones that it rolls past, which makes those drops final. With `enforce`, it
+can also make a canceled slab *lose its place*, once the mill has rolled too far past it to go back
+within the limits (src/places.stet). If that slab's cancellation is withdrawn, it returns at the end of
+the queue, and a request can bring it forward as usual. **It can still give a violation there, until
+someone moves or cancels it.** That's reported, and the mill rolls it if nobody does.
 
 ## How long it takes
 Each start merges afresh, and the time depends on how the requests are tangled. **Overlapping batches
@@ -104,14 +127,14 @@ as long.
 
 | Slabs | Requests | Without `enforce` | With `enforce` |
 |-|-|-|-|
-| 200 | 200, a third of them batches of three | under 1 s | about 1 s |
-| 200 | 200 batches, each of 50 among 100 consecutive slabs | 1 s | 10 s |
-| 200 | 200 nested batches | 4 s | 20 s |
+| 200 | 200, a third of them batches of three | under 1 s | up to 1 s |
+| 200 | 200 batches, each of 50 among 100 consecutive slabs | 1 s | 10 to 15 s |
+| 200 | 200 nested batches | 4 s | 8 to 20 s |
 | 1,000 | 1,000 in separate groups of four slabs | about 1 s | 1 to 3 s |
 | 1,000 | 1,000 puts, each within ten consecutive slabs | under 1 s | 2 s |
-| 1,000 | 1,000, a third of them batches of three, each within nine consecutive slabs | 3 to 5 s | 3 to 6 s |
+| 1,000 | 1,000, a third of them batches of three, each within nine consecutive slabs | 3 to 5 s | 3 to 9 s |
 | 1,000 | The same, within 17 consecutive slabs | 6 to 8 s | 15 to 50 s |
-| 1,000 | 1,000 batches, each of three among ten consecutive slabs | 40 s | 45 s |
+| 1,000 | 1,000 batches, each of three among ten consecutive slabs | 40 to 45 s | 40 to 45 s |
 | 1,000 | 1,000 batches, each of five among ten consecutive slabs | 3 minutes | 1 minute |
 
 Requests that span the queue can be slow too. 1,000 that pick their slabs from the whole of it take up
@@ -125,60 +148,47 @@ pays for the search again, until a start makes the drops final. A merge that has
 new requests searches up to three times.
 
 ## What's proved
-These hold unless the program panics, and it isn't proved that it never does. They're about what a
-node works out, so reading a scenario and printing the report are only tested.
+`stet prove` shows that everything in this section holds for every input, unless the program panics.
+It isn't proved that it never does.
 
 **The queue** (src/plan.stet, src/plant.stet)
-- Once a node knows that a slab has started, that slab keeps its place in the node's queue.
+- Once a node knows that a slab has started, that slab stays where it is in the node's queue.
 - Every slab is in the queue exactly once, unless it's canceled, and nothing else is there. A
   cancellation doesn't count if it's withdrawn, or if the slab is known to have started.
-- The width check finds every change beyond the limits, once and with its true size, and no other.
-
-**Losing a place** (src/places.stet)
-
-These are about the two functions that decide it. That a start is saved with their answer, and that the
-queue follows their order, is only tested.
-- A slab that still has its place loses it just if `enforce` is on, it's canceled, the slab that starts
-  is a later one, no earlier one is waiting, and it couldn't follow that slab within the limits.
-- The order that a merge begins from has the waiting slabs that have lost their place after the others,
-  with each of those groups in its original order.
+- The function that finds a queue's violations finds each of them, once and with its true size, and
+  nothing else.
 
 **The verdicts** (src/plan.stet, src/proofs/plan.stet, and their terms in src/meaning.stet)
-
-It isn't proved that a request is kept whenever it could be. That a request really had to be
-overruled, or dropped for width, is only tested.
 - Every edit that a node knows gets exactly one verdict, and a dropped one has a reason.
-- The queue does what each kept request asks, started slabs included. For a batch, that means its
-  uncanceled slabs. The order of the waiting slabs is checked for this on every merge, and the search
-  that finds it isn't proved.
 - A withdrawn edit is always dropped for that reason, and names its withdrawal. A withdrawal is always
   kept.
+- On a node that knows of the start that closed it, a request stays dropped, unless it comes true
+  however the waiting slabs are ordered.
+- For any edit that isn't closed, the reason is true in these ways:
+  - If it's called too late, the queue doesn't do what it asks, and it names the started slab that's in
+    its way. For a batch, that's a slab after which the mill split it.
+  - If a slab is called canceled, it's one of the request's, and isn't in the queue.
+  - If it's overruled, it blames only newer edits that are kept, or newer late batches whose rest stays
+    together.
+  - If it's dropped for width, it's an unforced put or batch, and `enforce` is on.
+  - If it's called withdrawn, its own author has withdrawn that number.
 
-A start *closes* the requests that the mill has dropped for width, and the overruled ones that it
-rolls past.
-- The mill's plan for its next start closes every request that it has dropped for width. That the
-  start is saved with that list is only tested.
+**Starts and lost places** (src/starts.stet, src/places.stet, src/node.stet)
+- The function that prepares the mill's next start closes every request that the mill has dropped for
+  width.
 - Each start is saved with exactly how many of each node's edits the mill had heard of.
-- On a node that knows of the start, a closed request stays dropped, unless it comes true however the
-  waiting slabs are ordered. That it keeps the reason that the mill gave is only tested.
-
-For any edit that isn't closed:
-- If it's called too late, the queue doesn't do what it asks, and it names the started slab that's in
-  its way. For a batch, that's a slab after which the mill split it. If "the rest stay together", the
-  batch's slabs after that one are back to back.
-- If a slab is called canceled, it's one of the request's, and isn't in the queue.
-- If it's overruled, it blames only newer edits that are kept, or newer late batches whose rest stays
-  together.
-- If it's dropped for width, it's an unforced put or batch, and `enforce` is on.
-- If it's called withdrawn, its own author has withdrawn that number.
+- The function that picks the slabs that lose their place picks one that still has it just if `enforce`
+  is on, it's neither started nor waiting, the slab that starts is a later one, no earlier one is
+  waiting, and it couldn't follow that slab within the limits.
+- The function that gives the original order puts the waiting slabs that have lost their place after the
+  others, and keeps the order within each of those groups.
 
 **Agreement** (src/history.stet, src/cluster.stet)
 - No two edits in a history tie in rank, and a new edit outranks all that its author had heard of.
 - Nodes that know the same facts have the same queue and verdicts, in whatever order they heard them.
 - Whatever the simulated network does, no two nodes differ about what an edit asks, or about which
   slab started at a position.
-- A node answers a peer with exactly the facts that it knows and the peer said it lacked. That every
-  node comes to hear everything is only tested.
+- A node answers a peer with exactly the facts that it knows and the peer said it lacked.
 
 **Crashes** (src/node.stet, src/machine.stet)
 - What a node returns for saving is exactly what it learned, and a recovered node knows exactly
@@ -190,42 +200,57 @@ For any edit that isn't closed:
   between two facts, but never damages one.
 
 ## What's checked at run time
-If one of these fails, the program panics.
-- Each merge checks that the waiting slabs obey what's left of every kept request.
-- With `enforce`, each merge checks that its queue has no avoidable violation. It's proved that the
-  check is never skipped, and that it misses no violation ahead of the mill. Working out the queue of
-  forced requests that it compares with is only tested.
+The searches for an order and for what to drop aren't proved. Their answers are checked instead, along
+with a few other things, and if a check fails, the program panics.
+- Each merge checks that the waiting slabs obey what's left of every kept request. It's proved that a
+  queue which passes does what each kept request asks, started slabs included. For a batch, that means
+  its uncanceled slabs. For a late batch whose "rest stay together", it means that its slabs after the
+  split are back to back.
+- With `enforce`, each merge checks that its queue has no avoidable violation, by comparing it with the
+  queue that the forced requests alone would give (src/width_check.stet). It's proved that the check is
+  never skipped, and that it misses no violation ahead of the mill.
 - Before a node takes in a fact, it checks that a request names real slabs and none twice, that a
   withdrawal names an edit that can be withdrawn, or that a start is of a real slab that hasn't
   started. Recovery checks that the journal is in order.
 - Each run checks that all the nodes end up knowing the same facts, and so have the same report.
 
 ## What's only tested
+The rest is only tested. `stet test --scripts` runs the tests, and src/scenarios/ has whole scenarios,
+with a file for each subject.
+
+**That a request is kept whenever it could be**
 - A request is only overruled if no order could satisfy it along with the newer ones, and the edits
   that it blames are enough to rule it out, with none to spare. A batch that has lost slabs to a
   cancellation or a split isn't given up while the rest could stay together, unless it's dropped for
-  width, or it was overruled and the mill has rolled past it. A request that the mill rolled past keeps
-  its reason. These are compared with trying every order of a few slabs, with three planners and a mill
-  that each know only some edits.
-- Which requests are dropped for width, that none stays dropped needlessly, and the reason that each
-  is given and keeps. These are compared with a slow model of the rules, on nodes that each know only
-  some edits. So is the rule that new requests add no violation.
-- With `enforce`, if the original queue is within the limits, and nobody forces, cancels or withdraws,
-  the mill never rolls a violation, whatever fails.
-- Each start records the slabs that lose their place, and a node then reports just what it would if
-  the plant had listed them last.
+  width or closed. These are compared with trying every order of a few slabs, with three planners and a
+  mill that each know only some edits.
 - After a withdrawal, the waiting slabs are in the order that they'd have without the edit, given the
-  same starts, and the requests that it had overruled come back. The exceptions are a request that a
-  start has closed, which stays dropped, and a slab that has lost its place. The comparisons above are
-  also run with withdrawals.
-- With `enforce`, if the mill's queue has no violation ahead and it hears of no new edit, it rolls
-  exactly that queue.
+  same starts, and the requests that it had overruled come back. The exceptions are a closed request,
+  which stays dropped, and a slab that has lost its place.
+
+**Drops for width, with `enforce`**
+- The right requests are dropped, none stays dropped needlessly, each is given the right reason, and new
+  requests add no violation. These are compared with a slow model of the rules, on nodes that each know
+  only some edits. Both this comparison and the one above are also run with withdrawals.
+- The queue of forced requests, which the check at run time relies on, is worked out correctly.
+- If the original queue is within the limits, and nobody forces, cancels or withdraws, the mill never
+  rolls a violation, whatever fails.
+- If the mill's queue has no violation ahead and it hears of no new edit, it rolls exactly that queue.
+
+**Starts and lost places**
 - The mill starts the first waiting slab of its queue, whenever there is one.
+- A start is saved with the requests that it closes, and each of those keeps the reason that the mill
+  gave it.
+- A start is saved with the slabs that lose their place, and a node then reports just what it would if
+  the plant had listed them last.
+- Without `enforce`, starting a slab doesn't reshuffle the others, or make a request that the mill
+  knew of late. With it, a start can make a violation avoidable, and so cause a drop.
+
+**Everything else**
 - Waiting slabs leave their original order only where a request makes them: no two neighbors could
   be put back, and requests that the original order already satisfies move nothing. Unless batches
   partly overlap, each slab in turn goes as early as it can.
 - Under loss, repeats, delays, outages, crashes and half-finished saves, every node can recover, and
   they all come to hear everything.
-- Without `enforce`, starting a slab doesn't reshuffle the others, or make a request that the mill
-  knew of late. With it, a start can make a violation avoidable, and so cause a drop.
-- Reading scenarios, and printing the queue, the violations and the reasons.
+- Scenarios are read correctly, and the report prints the queue, the violations and the reasons that
+  the node worked out.
